@@ -1,0 +1,28 @@
+# Notes
+
+## Open questions
+- **What does a file look like?** SPEC.md gives no format. A list is a `.sym` file of `x,y,z`
+  triplets, the notation of the International Tables and of CIF, with `centering` lines.
+- **Is a sum of centering vectors a centering vector, if it isn't listed?** Either answer could hide
+  a typing mistake. So the report names the sums that aren't listed, and the operations aren't
+  compared until they are.
+- **What of lists that lack no product, and still aren't groups?** SPEC.md says that a file with no
+  duplicates and no missing products is closed and has the identity. That's false of an empty list,
+  of `x,y,0` alone, and of a rotation that doesn't map the centering onto itself. Each of those is
+  reported as a mistake of its own, and is never called a group.
+- **Should one report complete the group?** SPEC.md asks for the products "that would complete the
+  group", but also that each is a product of two listed operations. The second wins, so adding the
+  named products may bring up more. A list with a shear, such as `x+y,y,z`, never closes.
+
+## Rules that must always hold
+1. Reducing a translation leaves each component from 0 to 11 twelfths, and moves it by whole cells
+   only.
+2. Two of my operations are called duplicates exactly when their matrices match and their
+   translations differ by a centering vector, modulo whole cells.
+3. If I'm told that my list is a group, it's closed under composition and contains the identity.
+4. Each product that I'm told to add is the composition of two of my operations, and I don't have it
+   already, up to centering. None is left out, and none is named twice.
+5. A line that can't be read exactly is pointed out. It's never skipped, rounded or guessed at.
+6. Soon after I stop editing, the last report on a file is about what's in it now, and no bad file
+   stops the watcher.
+7. My files are never changed.
