@@ -1,0 +1,105 @@
+// A lattice's centering vectors, and translations up to centering.
+import ./translations { Translation, no_translation }
+
+// `vectors` has the listed vectors and the zero vector. Without their sums, "differs by a centering
+// vector" wouldn't divide operations into classes.
+pub type Centering { pub readonly vectors: Set<Translation> }
+  claim @vectors.has(no_translation)
+  claim has_sums(@vectors)
+
+pub data IncompleteCentering { missing_sums: Set<Translation> }
+
+spec fn has_sums(vectors: Set<Translation>) -> Bool {
+  every a in vectors {
+    every b in vectors { vectors.has(a.plus(b)) }
+  }
+}
+
+pub fn Centering.new(listed: [Translation]) -> Centering {
+  claim if succeeds {
+    every t: Translation {
+      result.vectors.has(t) == (t == no_translation or listed.has(t))
+    }
+  }
+
+  claim succeeds == every a in listed {
+    every b in listed { a.plus(b) == no_translation or listed.has(a.plus(b)) }
+  }
+
+  var vectors = Set.of(listed)
+  vectors.add(no_translation)
+  missing_sums = missing_sums_of(vectors)
+  if not missing_sums.is_empty() { fail IncompleteCentering { missing_sums } }
+  Centering { vectors }
+}
+
+fn missing_sums_of(vectors: Set<Translation>) -> Set<Translation> {
+  claim result.is_empty() == has_sums(vectors)
+
+  var missing = Set<Translation>()
+  for a in vectors {
+    for b in vectors {
+      if not vectors.has(a.plus(b)) { missing.add(a.plus(b)) }
+    }
+  }
+
+  missing
+}
+
+// Picks one translation to stand for all those that differ from `t` by a centering vector.
+pub fn Centering.representative(self, t: Translation) -> Translation {
+  claim @vectors.has(result.minus(t))
+  claim every vector in @vectors { rank(result) <= rank(t.plus(vector)) }
+
+  var least = t
+  for vector in @vectors {
+    if rank(t.plus(vector)) < rank(least) { least = t.plus(vector) }
+  }
+
+  least
+}
+
+fn rank(t: Translation) -> Int { 144 * t.x + 12 * t.y + t.z }
+
+pub proof fn representatives_match(centering: Centering, a: Translation, b: Translation) {
+  claim (centering.representative(a) == centering.representative(b))
+    == centering.vectors.has(a.minus(b))
+
+  spec for_a = centering.representative(a)
+  spec for_b = centering.representative(b)
+  if for_a == for_b {
+    differs_both_ways(centering, for_a, a)
+    differences_add(centering, a, for_a, b)
+  }
+
+  if centering.vectors.has(a.minus(b)) {
+    differs_both_ways(centering, a, b)
+    differences_add(centering, for_a, a, b)
+    differences_add(centering, for_b, b, a)
+    prove b.plus(for_a.minus(b)) == for_a and a.plus(for_b.minus(a)) == for_b
+    prove rank(for_a) == rank(for_b)
+  }
+}
+
+proof fn differences_add(centering: Centering, a: Translation, b: Translation, c: Translation) {
+  require centering.vectors.has(a.minus(b)), centering.vectors.has(b.minus(c))
+  claim centering.vectors.has(a.minus(c))
+
+  prove a.minus(b).plus(b.minus(c)) == a.minus(c)
+}
+
+// Twelve of any vector make whole cells, so eleven of it make its opposite.
+proof fn differs_both_ways(centering: Centering, a: Translation, b: Translation) {
+  require centering.vectors.has(a.minus(b))
+  claim centering.vectors.has(b.minus(a))
+
+  spec one = a.minus(b)
+  spec two = one.plus(one)
+  spec four = two.plus(two)
+  spec eight = four.plus(four)
+  prove centering.vectors.has(two)
+  prove centering.vectors.has(four)
+  prove centering.vectors.has(eight)
+  prove centering.vectors.has(eight.plus(two))
+  prove eight.plus(two).plus(one) == b.minus(a)
+}

@@ -1,0 +1,31 @@
+import ./notation { parse_vector }
+
+fn centering_of(vectors: [Str]) -> Centering { Centering(vectors.map(text => parse_vector(text))) }
+
+test "the usual centerings are complete" {
+  expect centering_of([]).vectors.size == 1
+  expect centering_of(["1/2,1/2,1/2"]).vectors.size == 2
+  expect centering_of(["2/3,1/3,1/3", "1/3,2/3,2/3"]).vectors.size == 3
+  expect centering_of(["0,1/2,1/2", "1/2,0,1/2", "1/2,1/2,0"]).vectors.size == 4
+}
+
+test "the zero vector and repeats add nothing" {
+  expect centering_of(["0,0,0", "1/2,1/2,0", "-1/2,1/2,1"]).vectors.size == 2
+}
+
+test "the sums that aren't listed are named" {
+  expect centering_of(["2/3,1/3,1/3"]) fails IncompleteCentering {
+    missing_sums: Set.of([parse_vector("1/3,2/3,2/3")]),
+  }
+
+  expect centering_of(["0,1/2,1/2", "1/2,0,1/2"]) fails IncompleteCentering {
+    missing_sums: Set.of([parse_vector("1/2,1/2,0")]),
+  }
+}
+
+test "translations that differ by a centering vector share a representative" {
+  centering = centering_of(["1/2,1/2,0"])
+  expect centering.representative(parse_vector("3/4,1/4,1/3")) == parse_vector("1/4,3/4,1/3")
+  expect centering.representative(parse_vector("1/4,3/4,1/3")) == parse_vector("1/4,3/4,1/3")
+  expect centering.representative(parse_vector("1/4,1/4,1/3")) == parse_vector("1/4,1/4,1/3")
+}
