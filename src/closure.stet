@@ -1,6 +1,6 @@
 // What keeps a list of operations from being a group. Operations are named by their positions.
 import ./lattice { Centering }
-import ./operations { Operation, Symmetry }
+import ./operations { Operation, Symmetry, compose }
 import ./translations { is_whole_cells }
 
 // The matrices match, and the translations differ by a centering vector, modulo whole cells.
@@ -64,4 +64,148 @@ pub fn find_duplicates(centering: Centering, listed: [Symmetry]) -> List<List<Si
   }
 
   groups
+}
+
+pub spec fn is_present(centering: Centering, listed: [Symmetry], operation: Operation) -> Bool {
+  any other in listed { are_alike(centering, operation, other) }
+}
+
+// `operation` applies the listed operation at `first`, and then the one at `second`.
+pub data Product { operation: Operation, second: Size, first: Size }
+
+spec fn is_product_of(listed: [Symmetry], product: Product) -> Bool {
+  product.second < listed.size
+    and product.first < listed.size
+    and product.operation == compose(listed[product.second], listed[product.first])
+}
+
+// Multiplies every pair, and returns the products that the list lacks, once each up to centering.
+pub fn find_missing(centering: Centering, listed: [Symmetry]) -> List<Product> {
+  claim every product in result {
+    is_product_of(listed, product) and not is_present(centering, listed, product.operation)
+  }
+
+  claim every a in listed {
+    every b in listed {
+      is_present(centering, listed, compose(a, b))
+        or any product in result { are_alike(centering, compose(a, b), product.operation) }
+    }
+  }
+
+  claim every i in 0..result.size {
+    every j in 0..i {
+      not are_alike(centering, result[i].operation, result[j].operation)
+    }
+  }
+
+  present = Set.of(listed.map(operation => class_of(centering, operation)))
+  missing = products_outside(centering, listed, present)
+  products = missing.values()
+
+  prove every product in products {
+    is_product_of(listed, product) and not is_present(centering, listed, product.operation)
+  } by {
+    prove not present.has(class_of(centering, product.operation))
+    prove every other in listed { not are_alike(centering, product.operation, other) } by {
+      classes_match(centering, product.operation, other)
+    }
+  }
+
+  prove every a in listed {
+    every b in listed {
+      is_present(centering, listed, compose(a, b))
+        or any product in products { are_alike(centering, compose(a, b), product.operation) }
+    }
+  } by {
+    spec class = class_of(centering, compose(a, b))
+    prove is_known(centering, present, missing, compose(a, b))
+    if missing.get(class) is some(product) {
+      classes_match(centering, compose(a, b), product.operation)
+      prove products.has(product)
+    } else {
+      prove every other in listed {
+        if class == class_of(centering, other) { are_alike(centering, compose(a, b), other) }
+      } by {
+        classes_match(centering, compose(a, b), other)
+      }
+
+      prove is_present(centering, listed, compose(a, b))
+    }
+  }
+
+  prove every i in 0..products.size {
+    every j in 0..i {
+      not are_alike(centering, products[i].operation, products[j].operation)
+    }
+  } by {
+    prove missing.entry_list()[i].key != missing.entry_list()[j].key
+    classes_match(centering, products[i].operation, products[j].operation)
+  }
+
+  products
+}
+
+// Returns the first product found in each class that isn't in `present`.
+fn products_outside(
+  centering: Centering,
+  listed: [Symmetry],
+  present: Set<Operation>,
+) -> Map<Operation, Product> {
+  claim are_missing(centering, listed, present, result)
+  claim every a in listed {
+    every b in listed { is_known(centering, present, result, compose(a, b)) }
+  }
+
+  var missing = Map<Operation, Product>()
+  for second in 0..listed.size {
+    invariant are_missing(centering, listed, present, missing)
+    invariant every i in 0..second {
+      every j in 0..listed.size {
+        is_known(centering, present, missing, compose(listed[i], listed[j]))
+      }
+    }
+
+    for first in 0..listed.size {
+      invariant are_missing(centering, listed, present, missing)
+      invariant every i in 0..second {
+        every j in 0..listed.size {
+          is_known(centering, present, missing, compose(listed[i], listed[j]))
+        }
+      }
+
+      invariant every j in 0..first {
+        is_known(centering, present, missing, compose(listed[second], listed[j]))
+      }
+
+      operation = compose(listed[second], listed[first])
+      class = class_of(centering, operation)
+      if not present.has(class) and not missing.has(class) {
+        missing[class] = Product { operation, second, first }
+      }
+    }
+  }
+
+  missing
+}
+
+spec fn are_missing(
+  centering: Centering,
+  listed: [Symmetry],
+  present: Set<Operation>,
+  missing: Map<Operation, Product>,
+) -> Bool {
+  every class, product in missing {
+    is_product_of(listed, product)
+      and class == class_of(centering, product.operation)
+      and not present.has(class)
+  }
+}
+
+spec fn is_known(
+  centering: Centering,
+  present: Set<Operation>,
+  missing: Map<Operation, Product>,
+  operation: Operation,
+) -> Bool {
+  present.has(class_of(centering, operation)) or missing.has(class_of(centering, operation))
 }
