@@ -12,11 +12,11 @@ pub spec fn are_alike(centering: Centering, a: Operation, b: Operation) -> Bool 
 }
 
 // A key that operations share if they're the same up to centering.
-fn class_of(centering: Centering, operation: Operation) -> Operation {
+pub fn class_of(centering: Centering, operation: Operation) -> Operation {
   Operation { ..operation, translation: centering.representative(operation.translation) }
 }
 
-proof fn classes_match(centering: Centering, a: Operation, b: Operation) {
+pub proof fn classes_match(centering: Centering, a: Operation, b: Operation) {
   claim (class_of(centering, a) == class_of(centering, b)) == are_alike(centering, a, b)
 
   lattice.representatives_match(centering, a.translation, b.translation)
@@ -25,7 +25,7 @@ proof fn classes_match(centering: Centering, a: Operation, b: Operation) {
 // Returns each group of two or more operations that duplicate one another.
 pub fn find_duplicates(centering: Centering, listed: [Symmetry]) -> List<List<Size>> {
   claim every group in result {
-    group.size >= 2 and every at in group { at < listed.size }
+    group.size >= 2 and group.all_distinct(at => at) and every at in group { at < listed.size }
   }
 
   claim every i in 0..listed.size {
@@ -35,8 +35,7 @@ pub fn find_duplicates(centering: Centering, listed: [Symmetry]) -> List<List<Si
     }
   }
 
-  positions: List<Size> = List.filled_by(listed.size, at => at)
-  classes = positions.group_by(at => class_of(centering, listed[at]))
+  classes = positions_of(listed.map(operation => class_of(centering, operation)))
   prove every a in listed {
     every b in listed {
       (class_of(centering, a) == class_of(centering, b)) == are_alike(centering, a, b)
@@ -53,7 +52,6 @@ pub fn find_duplicates(centering: Centering, listed: [Symmetry]) -> List<List<Si
       }
     }
   } by {
-    prove positions[i] == i and positions[j] == j
     spec class = class_of(centering, listed[i])
     prove classes.has(class)
     spec group = classes[class]
@@ -66,8 +64,47 @@ pub fn find_duplicates(centering: Centering, listed: [Symmetry]) -> List<List<Si
   groups
 }
 
+// Returns the positions at which each key appears.
+fn positions_of(keys: [Operation]) -> Map<Operation, List<Size>> {
+  claim has_positions(result, keys, keys.size)
+
+  var positions = Map<Operation, List<Size>>()
+  for at, key in keys {
+    invariant has_positions(positions, keys, at)
+
+    positions.get_or_insert(key, []).push(at)
+  }
+
+  positions
+}
+
+spec fn has_positions(positions: Map<Operation, List<Size>>, keys: [Operation], end: Int) -> Bool {
+  0 <= end <= keys.size
+    and (every at in 0..end { positions.get(keys[at]) is some(group) and group.has(at) })
+    and every key, group in positions {
+      group.all_distinct(at => at) and every at in group { at < end and keys[at] == key }
+    }
+}
+
 pub spec fn is_present(centering: Centering, listed: [Symmetry], operation: Operation) -> Bool {
   any other in listed { are_alike(centering, operation, other) }
+}
+
+pub fn classes_of(centering: Centering, listed: [Symmetry]) -> Set<Operation> {
+  claim every operation: Operation {
+    result.has(class_of(centering, operation)) == is_present(centering, listed, operation)
+  }
+
+  prove every operation: Operation {
+    every other in listed {
+      (class_of(centering, operation) == class_of(centering, other))
+        == are_alike(centering, operation, other)
+    }
+  } by {
+    classes_match(centering, operation, other)
+  }
+
+  Set.of(listed.map(operation => class_of(centering, operation)))
 }
 
 // `operation` applies the listed operation at `first`, and then the one at `second`.
@@ -98,7 +135,7 @@ pub fn find_missing(centering: Centering, listed: [Symmetry]) -> List<Product> {
     }
   }
 
-  present = Set.of(listed.map(operation => class_of(centering, operation)))
+  present = classes_of(centering, listed)
   missing = products_outside(centering, listed, present)
   products = missing.values()
 

@@ -1,8 +1,5 @@
-import ./notation { operation_text, parse_operation, parse_vector }
-
-fn centering_of(vectors: [Str]) -> Centering { Centering(vectors.map(text => parse_vector(text))) }
-
-fn operations_of(text: Str) -> List<Symmetry> { text.words().map(word => parse_operation(word)) }
+import ./helpers { centering_of, operations_of }
+import ./notation { operation_text, parse_operation }
 
 test "operations that differ by whole cells are duplicates" {
   listed = operations_of("x,y,z -x,-y,z+1/2 x+1,y,z -x,-y,z-1/2 x,y-2,z -x,-y,z")

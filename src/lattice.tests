@@ -1,6 +1,5 @@
+import ./helpers { centering_of }
 import ./notation { parse_vector }
-
-fn centering_of(vectors: [Str]) -> Centering { Centering(vectors.map(text => parse_vector(text))) }
 
 test "the usual centerings are complete" {
   expect centering_of([]).vectors.size == 1

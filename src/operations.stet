@@ -1,6 +1,8 @@
 // Symmetry operations and their composition.
 import ./translations { Translation, Vector, is_whole_cells, no_translation }
 
+part proofs/algebra
+
 // With entries up to this size, determinants and products fit in an Int.
 pub const max_coefficient = 1_000_000
 

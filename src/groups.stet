@@ -1,0 +1,100 @@
+// Decides whether a list of operations is a group.
+import ./closure { Product, are_alike, class_of, classes_match, is_present }
+import ./lattice { Centering }
+import ./operations { Operation, Symmetry, compose, identity, rotate }
+import ./translations { Translation }
+
+part proofs/group
+
+// The operation at `at` turns a centering vector into a translation that the list doesn't have.
+pub data Misfit { at: Size, vector: Translation }
+
+pub data Findings { duplicates: List<List<Size>>, missing: List<Product>, misfits: List<Misfit> }
+
+pub fn Findings.is_group(self) -> Bool {
+  @duplicates.is_empty() and @missing.is_empty() and @misfits.is_empty()
+}
+
+// This covers all that the list stands for: each operation, plus any centering vector.
+spec fn is_closed(centering: Centering, listed: [Symmetry]) -> Bool {
+  every a: Symmetry {
+    every b: Symmetry {
+      if is_present(centering, listed, a) and is_present(centering, listed, b) {
+        is_present(centering, listed, compose(a, b))
+      }
+    }
+  }
+}
+
+spec fn has_no_duplicates(centering: Centering, listed: [Symmetry]) -> Bool {
+  every i in 0..listed.size {
+    every j in 0..i { not are_alike(centering, listed[i], listed[j]) }
+  }
+}
+
+pub fn check(centering: Centering, listed: [Symmetry]) -> Findings {
+  require listed.size > 0
+  claim result.is_group() == (has_no_duplicates(centering, listed) and is_closed(centering, listed))
+  claim if result.duplicates.is_empty() and result.missing.is_empty() {
+    is_present(centering, listed, identity)
+  }
+
+  findings = Findings {
+    duplicates: closure.find_duplicates(centering, listed),
+    missing: closure.find_missing(centering, listed),
+    misfits: find_misfits(centering, listed),
+  }
+
+  prove if findings.duplicates.first() is some(group) {
+    (i, j) = (max(group[0], group[1]), min(group[0], group[1]))
+    j < i and group.has(i) and group.has(j) and are_alike(centering, listed[i], listed[j])
+  }
+
+  prove findings.duplicates.is_empty() == has_no_duplicates(centering, listed)
+  prove findings.missing.is_empty() == has_products(centering, listed)
+  prove if findings.duplicates.is_empty() and findings.missing.is_empty() {
+    is_present(centering, listed, identity)
+  } by {
+    has_identity(centering, listed)
+  }
+
+  prove if findings.is_group() { is_closed(centering, listed) } by {
+    closed_with_centering(centering, listed)
+  }
+
+  prove if findings.duplicates.is_empty() and is_closed(centering, listed) {
+    findings.is_group()
+  } by {
+    group_passes(centering, listed)
+  }
+
+  findings
+}
+
+// Products of listed operations don't show whether the rotations suit the centering. A threefold
+// axis along the cell's diagonal closes by itself, but not in a C-centered cell.
+fn find_misfits(centering: Centering, listed: [Symmetry]) -> List<Misfit> {
+  claim result.is_empty()
+    == every operation in listed { fits_centering(centering, listed, operation) }
+
+  present = closure.classes_of(centering, listed)
+  var misfits = List<Misfit>()
+  for at, operation in listed {
+    invariant misfits.is_empty()
+      == every i in 0..at { fits_centering(centering, listed, listed[i]) }
+
+    stray = centering.vectors.keys()
+      .first_where(vector => not present.has(class_of(centering, after_shift(operation, vector))))
+    if stray is some(vector) { misfits.push(Misfit { at, vector }) }
+  }
+
+  misfits
+}
+
+// Returns the operation that moves by `vector`, and then applies `operation`.
+fn after_shift(operation: Symmetry, vector: Translation) -> Symmetry {
+  Operation {
+    ..operation,
+    translation: rotate(operation.matrix, vector).plus(operation.translation),
+  }
+}

@@ -1,0 +1,143 @@
+// Why a list that passes the checks is a group.
+part of groups
+
+spec fn has_products(centering: Centering, listed: [Symmetry]) -> Bool {
+  every a in listed {
+    every b in listed { is_present(centering, listed, compose(a, b)) }
+  }
+}
+
+spec fn fits_centering(centering: Centering, listed: [Symmetry], operation: Symmetry) -> Bool {
+  every vector in centering.vectors {
+    is_present(centering, listed, after_shift(operation, vector))
+  }
+}
+
+// Multiplying by the first operation sends different classes to different classes. There are only
+// so many, so some operation is sent to the first one's own class, and that's the identity.
+proof fn has_identity(centering: Centering, listed: [Symmetry]) {
+  require listed.size > 0, has_no_duplicates(centering, listed), has_products(centering, listed)
+  claim is_present(centering, listed, identity)
+
+  spec first = listed[0]
+  spec classes = listed.map(operation => class_of(centering, operation))
+  prove every i in 0..listed.size {
+    every j in 0..i {
+      class_of(centering, compose(listed[i], first))
+        != class_of(centering, compose(listed[j], first))
+    }
+  } by {
+    cancels(centering, listed[i], listed[j], first)
+    classes_match(centering, compose(listed[i], first), compose(listed[j], first))
+  }
+
+  prove every a in listed { classes.has(class_of(centering, compose(a, first))) } by {
+    spec other = listed_like(centering, listed, compose(a, first))
+    classes_match(centering, compose(a, first), other)
+  }
+
+  pigeonhole(listed, a => class_of(centering, compose(a, first)), classes)
+  prove classes[0] == class_of(centering, first)
+  if listed.first_where(a => class_of(centering, compose(a, first)) == classes[0]) is some(a) {
+    prove compose(identity, first) == first
+    classes_match(centering, compose(identity, first), compose(a, first))
+    cancels(centering, identity, a, first)
+  }
+}
+
+proof fn closed_with_centering(centering: Centering, listed: [Symmetry]) {
+  require has_products(centering, listed)
+  require every operation in listed { fits_centering(centering, listed, operation) }
+  claim is_closed(centering, listed)
+
+  prove every a: Symmetry {
+    every b: Symmetry {
+      if is_present(centering, listed, a) and is_present(centering, listed, b) {
+        is_present(centering, listed, compose(a, b))
+      }
+    }
+  } by {
+    product_is_present(centering, listed, a, b)
+  }
+}
+
+// `b` is a listed operation and then a centering vector. That vector can be taken as part of `a`.
+proof fn product_is_present(centering: Centering, listed: [Symmetry], a: Symmetry, b: Symmetry) {
+  require has_products(centering, listed)
+  require every operation in listed { fits_centering(centering, listed, operation) }
+  require is_present(centering, listed, a), is_present(centering, listed, b)
+  claim is_present(centering, listed, compose(a, b))
+
+  spec listed_a = listed_like(centering, listed, a)
+  spec listed_b = listed_like(centering, listed, b)
+  spec vector = b.translation.minus(listed_b.translation)
+  alike_by_difference(centering, b, listed_b)
+  spec shifted = after_shift(listed_a, vector)
+  spec listed_shifted = listed_like(centering, listed, shifted)
+  spec product = listed_like(centering, listed, compose(listed_shifted, listed_b))
+
+  cancels(centering, a, listed_a, b)
+  shift_moves_across(listed_a, b, listed_b)
+  cancels(centering, shifted, listed_shifted, listed_b)
+  alike_in_turn(centering, compose(a, b), compose(listed_a, b), compose(listed_shifted, listed_b))
+  alike_in_turn(centering, compose(a, b), compose(listed_shifted, listed_b), product)
+}
+
+proof fn group_passes(centering: Centering, listed: [Symmetry]) {
+  require listed.size > 0, has_no_duplicates(centering, listed), is_closed(centering, listed)
+  claim has_products(centering, listed)
+  claim every operation in listed { fits_centering(centering, listed, operation) }
+
+  prove every a in listed { is_present(centering, listed, a) } by { classes_match(centering, a, a) }
+  prove has_products(centering, listed)
+
+  has_identity(centering, listed)
+  prove every a in listed {
+    every vector in centering.vectors { is_present(centering, listed, after_shift(a, vector)) }
+  } by {
+    spec shift = Operation { ..identity, translation: vector }
+    alike_in_turn(centering, shift, identity, listed_like(centering, listed, identity))
+    prove is_present(centering, listed, shift)
+    prove compose(a, shift) == after_shift(a, vector)
+  }
+}
+
+spec fn listed_like(centering: Centering, listed: [Symmetry], operation: Operation) -> Symmetry {
+  require is_present(centering, listed, operation)
+  claim listed.has(result) and are_alike(centering, operation, result)
+
+  listed.first_where(other => are_alike(centering, operation, other)) else never
+}
+
+proof fn alike_in_turn(centering: Centering, a: Operation, b: Operation, c: Operation) {
+  require are_alike(centering, a, b), are_alike(centering, b, c)
+  claim are_alike(centering, a, c)
+
+  classes_match(centering, a, b)
+  classes_match(centering, b, c)
+  classes_match(centering, a, c)
+}
+
+proof fn alike_by_difference(centering: Centering, a: Operation, b: Operation) {
+  claim are_alike(centering, a, b)
+    == (a.matrix == b.matrix and centering.vectors.has(a.translation.minus(b.translation)))
+}
+
+proof fn shift_moves_across(a: Symmetry, b: Symmetry, c: Symmetry) {
+  require b.matrix == c.matrix
+  claim compose(a, b) == compose(after_shift(a, b.translation.minus(c.translation)), c)
+
+  operations.rotation_is_linear(a.matrix, b.translation.minus(c.translation), c.translation)
+}
+
+proof fn cancels(centering: Centering, a: Symmetry, b: Symmetry, first: Symmetry) {
+  claim are_alike(centering, compose(a, first), compose(b, first)) == are_alike(centering, a, b)
+
+  operations.matrices_cancel(a, b, first)
+  alike_by_difference(centering, a, b)
+  alike_by_difference(centering, compose(a, first), compose(b, first))
+  prove if a.matrix == b.matrix {
+    compose(a, first).translation.minus(compose(b, first).translation)
+      == a.translation.minus(b.translation)
+  }
+}
