@@ -1,0 +1,74 @@
+fn problems_in(contents: Str) -> List<Text> {
+  :problems(problems) = check(contents) else return []
+  problems
+}
+
+test "a group takes one line" {
+  expect check("centering 1/2,1/2,0\nx,y,z\n-x,y,-z\n").text_for("c2.sym")
+    == "c2.sym: closed group (2 operations, 1 centering vector)\n"
+}
+
+test "duplicates and missing products are named by their lines" {
+  contents = """
+    # Cmm2
+    centering 1/2,1/2,0
+    x,y,z
+    -x,-y,z
+    x,-y,z
+    1/2-x,-1/2-y,z
+    """
+  expect check(contents).text_for("cmm2.sym") == """
+    cmm2.sym: 2 problems
+      duplicates: line 4 (-x,-y,z) = line 6 (-x+1/2,-y+1/2,z)
+      missing: -x,y,z  # line 5, then line 4
+
+    """
+}
+
+test "a product says which line is applied first" {
+  expect problems_in("x,y,z\ny,x,z\n-x,y,z")
+    == ["missing: y,-x,z  # line 3, then line 2", "missing: -y,x,z  # line 2, then line 3"]
+}
+
+test "lists that lack no product and aren't groups are each explained" {
+  expect problems_in(each("", "# soon\n", "centering 1/2,1/2,1/2"))
+    == ["no operations are listed, not even x,y,z"]
+  expect problems_in("x,y,0")
+    == ["line 1: this isn't a symmetry operation, since its determinant isn't 1 or -1"]
+  expect problems_in("centering 2/3,1/3,1/3\nx,y,z")
+    == ["missing: centering 1/3,2/3,2/3  # a sum of listed centering vectors"]
+  expect problems_in("centering 1/2,1/2,0\nx,y,z\nx,z,y")
+    == ["line 3: turns the centering vector 1/2,1/2,0 into 1/2,0,1/2, which isn't one"]
+}
+
+test "a list with bad lines isn't checked further" {
+  expect problems_in("-y,x,z\nx+0.5,y,z\nx,y,z+1/8") == [
+    "line 2: write decimals as fractions, such as 1/3",
+    "line 3: a translation has to be a whole number of twelfths",
+  ]
+}
+
+// Pastes in whatever is named as missing, until nothing is.
+fn completed(generators: [Str]) -> Report {
+  var contents = generators.join("\n")
+  loop {
+    additions = problems_in(contents).filter_map(problem => copy problem.strip_prefix("missing: "))
+    if additions.is_empty() { return check(contents) }
+    contents += "\n" + additions.join("\n")
+  }
+}
+
+// The generators and the orders are those of the International Tables.
+test "following the advice builds known space groups" {
+  fd3m = ["-x+3/4,-y+1/4,z+1/2", "z,x,y", "y+3/4,x+1/4,-z+1/2", "-x,-y,-z"]
+  ia3d = ["-x+1/2,-y,z+1/2", "z,x,y", "y+3/4,x+1/4,-z+1/4", "-x,-y,-z"]
+  r3c = ["-y,x-y,z", "y,x,-z+1/2", "-x,-y,-z"]
+  p6122 = ["x-y,x,z+1/6", "y,x,-z+1/3"]
+  expect completed(fd3m) == :group(192, 0)
+  expect completed(fd3m + ["centering 0,1/2,1/2", "centering 1/2,0,1/2"]) == :group(48, 3)
+  expect completed(ia3d + ["centering 1/2,1/2,1/2"]) == :group(48, 1)
+  expect completed(r3c + ["centering 2/3,1/3,1/3"]) == :group(12, 2)
+  expect completed(p6122) == :group(12, 0)
+}
+
+test "no contents cause a panic" (contents: List<u8>) { _ = check(contents) }
