@@ -1,0 +1,37 @@
+// Finds and reads the lists in a folder. A name here is a path below that folder, such as a/b.sym.
+import io
+import system { FsError }
+import ./report { Report }
+
+pub data Contents { lists: List<Text>, unreadable_folders: List<(Text, FsError)> }
+
+pub fn is_hidden(name: Str) -> Bool { name.split('/').any(part => part.starts_with(".")) }
+
+// This leaves out editors' swap, lock and backup files.
+pub fn is_list(name: Str) -> Bool { name.ends_with(".sym") and not is_hidden(name) }
+
+pub fn scan(top: Path) -> Contents {
+  var unreadable_folders = List<(Text, FsError)>()
+  entries = io.walk(
+    top,
+    enter: name => not is_hidden(name),
+    on_failure: (name, e) => unreadable_folders.push((name, e.reason)),
+  )
+
+  lists = entries.filter(entry => entry.stat.kind != :folder and is_list(entry.name))
+  Contents { lists: lists.map(entry => entry.name), unreadable_folders }
+}
+
+// Returns none if there's no longer such a file.
+pub fn check(top: Path, name: Str) -> Report? {
+  // A Folder doesn't wait on a named pipe, or follow a link to a file whose saves we wouldn't see.
+  // It isn't kept open, because Linux would then put off reporting that the folder was removed.
+  contents = io.Folder.open_to_read(top).read(name) catch e {
+    if e.reason is :missing | :not_folder | :is_folder { return none }
+    return unreadable(e.reason)
+  }
+
+  report.check(contents)
+}
+
+pub fn unreadable(reason: FsError) -> Report { :problems(["can't be read: {reason}"]) }

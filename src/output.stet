@@ -1,0 +1,8 @@
+// Prints reports on standard output, each as soon as it's ready.
+import io
+import printf
+import ./report { Report }
+
+pub fn show(name: Str, result: Report) {
+  io.write_stdout(result.text_for(printf.replace_control_chars(name)))
+}
