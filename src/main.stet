@@ -1,14 +1,18 @@
-// symwatch FOLDER
+// symwatch [--once] FOLDER
 //
-// Checks the lists of symmetry operations in a folder.
+// Watches a folder of symmetry-operation lists, and checks each one whenever it's saved.
 import cli
 import io
 import system
 import ./folders
 import ./output
+import ./watcher
 
-// Checks that each .sym file in a folder lists a closed group of symmetry operations.
-data Options { folder: cli.File }
+// Watches the .sym files in a folder, and says whether each lists a closed group of operations.
+data Options {
+  folder: cli.File,
+  once: Bool,  // check each file once, and exit with 1 if any has a problem
+}
 
 Options is cli.Cli { folder as "FOLDER" }
 
@@ -30,9 +34,18 @@ fn check_once(top: Path) -> u8 {
   if all_are_groups { 0 } else { 1 }
 }
 
+fn watch(top: Path) -> u8 {
+  watcher.run(top) catch watcher.FolderGone(_) {
+    return stop("{top.display()} was removed or moved")
+  }
+
+  0
+}
+
 fn stop(message: Str) -> u8 { io.report(2, "symwatch: {system.unquoted_line(message)}") }
 
 fn main() -> u8 {
   options = cli.read<Options>("symwatch") catch e { return cli.report(e) }
-  check_once(options.folder.path()) catch e { stop("{e}") }
+  top = options.folder.path()
+  (if options.once { check_once(top) } else { watch(top) }) catch e { stop("{e}") }
 }

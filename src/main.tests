@@ -1,6 +1,9 @@
 // These tests run the real main on a simulated machine.
 import file_details
-import server/scenarios { CommandResult, main_host, run_command, write_file }
+import io
+import server/scenarios {
+  CommandResult, HostProcess, main_host, run_command, start_command, write_file,
+}
 
 const inversion = "x,y,z\n-x,-y,-z\n"
 const inversion_report = "closed group (2 operations, 0 centering vectors)\n"
@@ -11,16 +14,19 @@ fn with_folder(scene: fn()) {
   scenarios.run(main, autostart: false, files: [("lists/a.sym", inversion)], scene)
 }
 
-fn set_mode(path: Path, mode: Int) {
-  main_host().run_function(() => file_details.chmod(path, mode) catch e { panic("{e}") })
+// Changes files as another program on the machine would.
+fn as_editor(change: fn() fails io.Error) {
+  main_host().run_function(() => change() catch e { panic("{e}") })
 }
+
+fn set_mode(path: Path, mode: Int) { as_editor(() => file_details.chmod(path, mode)) }
 
 test "the exit code says whether every list is a group" with scenarios {
   with_folder(() => {
-    expect run_command("lists") == CommandResult { stdout: "a.sym: {inversion_report}" }
+    expect run_command("--once lists") == CommandResult { stdout: "a.sym: {inversion_report}" }
 
     write_file("lists/0/b.sym", no_identity)
-    expect run_command("lists") == CommandResult {
+    expect run_command("--once lists") == CommandResult {
       exit_code: 1,
       stdout: "0/b.sym: {no_identity_report}a.sym: {inversion_report}",
     }
@@ -33,7 +39,7 @@ test "other files and hidden ones are left alone" with scenarios {
       write_file("lists/{name}", "nonsense")
     }
 
-    expect run_command("lists") == CommandResult { stdout: "a.sym: {inversion_report}" }
+    expect run_command("--once lists") == CommandResult { stdout: "a.sym: {inversion_report}" }
   })
 }
 
@@ -44,7 +50,7 @@ test "what can't be read is a problem, and the rest is still checked" with scena
     set_mode("lists/0.sym", 0)
     set_mode("lists/private", 0)
     denied = "1 problem\n  can't be read: access is denied\n"
-    expect run_command("lists") == CommandResult {
+    expect run_command("--once lists") == CommandResult {
       exit_code: 1,
       stdout: "private: {denied}0.sym: {denied}a.sym: {inversion_report}",
     }
@@ -54,9 +60,105 @@ test "what can't be read is a problem, and the rest is still checked" with scena
 test "a folder that's missing or has no lists doesn't pass" with scenarios {
   with_folder(() => {
     write_file("other/notes.txt", "")
-    expect run_command("other")
+    expect run_command("--once other")
       == CommandResult { exit_code: 2, stderr: "symwatch: there are no .sym files in other\n" }
-    expect run_command("absent")
+    expect run_command(each("--once absent", "absent"))
       == CommandResult { exit_code: 2, stderr: "symwatch: \"absent\": no such file or folder\n" }
+  })
+}
+
+// A running watcher, and how much of its output the test has seen.
+type Session { process: HostProcess, seen: Size = 0 }
+
+fn Session.new() -> Session {
+  var session = Session { process: start_command("lists") }
+  expect session.output_within(500ms) == "a.sym: {inversion_report}"
+  session
+}
+
+fn Session.output_within(edit self, time: Duration) -> Text {
+  scenarios.wait(time)
+  output = @process.stdout()
+  copy output[replace(edit @seen, output.size)..]
+}
+
+test "a saved file is checked again, once, and the others aren't" with scenarios {
+  with_folder(() => {
+    var session = Session()
+    as_editor(() => io.save("lists/b.sym", no_identity))
+    expect session.output_within(200ms) == "b.sym: {no_identity_report}"
+
+    as_editor(() => {
+      io.rename("lists/b.sym", "lists/b.sym~")
+      io.create_new("lists/b.sym", replacing: none).add(inversion)
+      io.save("lists/.b.sym", "nonsense")
+    })
+
+    expect session.output_within(200ms) == "b.sym: {inversion_report}"
+    expect session.output_within(1m) == ""
+  })
+}
+
+test "a file that's being written waits for its close, but not forever" with scenarios {
+  with_folder(() => {
+    var session = Session()
+    as_editor(() => {
+      file = io.create_new("lists/b.sym", replacing: none)
+      file.add("-x,-y")
+      expect session.output_within(500ms) == ""
+      file.add(",-z\n")
+      expect session.output_within(2s) == "b.sym: {no_identity_report}"
+      file.add("x,y,z\n")
+      file.close()
+    })
+
+    expect session.output_within(200ms) == "b.sym: {inversion_report}"
+  })
+}
+
+test "files and subfolders are followed as they come and go" with scenarios {
+  with_folder(() => {
+    var session = Session()
+    write_file("drafts/deep/b.sym", no_identity)
+    as_editor(() => io.rename("drafts", "lists/a"))
+    expect session.output_within(2s) == "a/deep/b.sym: {no_identity_report}"
+
+    as_editor(() => io.rename("lists/a", "lists/.a"))
+    expect session.output_within(2s) == "a/deep/b.sym: removed\n"
+
+    as_editor(() => io.rename("lists/a.sym", "lists/c.sym"))
+    expect session.output_within(2s) == "a.sym: removed\nc.sym: {inversion_report}"
+  })
+}
+
+test "what can't be read is reported, and is checked once it can be" with scenarios {
+  with_folder(() => {
+    denied = "1 problem\n  can't be read: access is denied\n"
+    var session = Session()
+    set_mode("lists/a.sym", 0)
+    expect session.output_within(2s) == "a.sym: {denied}"
+    set_mode("lists/a.sym", 0o644)
+    expect session.output_within(2s) == "a.sym: {inversion_report}"
+
+    write_file("private/b.sym", inversion)
+    set_mode("private", 0o300)
+    as_editor(() => io.rename("private", "lists/private"))
+    expect session.output_within(2s) == "private: {denied}"
+    set_mode("lists/private", 0o755)
+    expect session.output_within(2s) == "private/b.sym: {inversion_report}"
+  })
+}
+
+test "the watcher stops when its folder is gone" with scenarios {
+  with_folder(() => {
+    process = Session().process
+    as_editor(() => if each(true, false) {
+      io.remove_tree("lists")
+    } else {
+      io.rename("lists", "old")
+    })
+
+    expect process.wait_for_exit(2s) == 2
+    expect process.stderr().ends_with("symwatch: lists was removed or moved\n")
   })
 }

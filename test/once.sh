@@ -9,7 +9,7 @@ ln -s ../outside.sym lists/link.sym
 mkfifo lists/pipe.sym
 
 code=0
-"$PROGRAM" lists > out || code=$?
+"$PROGRAM" --once lists > out || code=$?
 test $code = 1
 diff - out <<'END'
 caf��.sym: closed group (1 operation, 0 centering vectors)

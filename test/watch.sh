@@ -1,0 +1,51 @@
+#!/bin/sh
+# Edits real files in the ways that editors do, while the built program, $PROGRAM, watches them.
+set -eu
+
+# Waits up to 20 seconds for the latest output to be the given lines.
+expect_last() {
+  expected=$(printf '%s\n' "$@")
+  for _ in $(seq 400); do
+    if [ "$(tail -n $# out)" = "$expected" ]; then return; fi
+    sleep 0.05
+  done
+  printf 'expected the output to end with:\n%s\nbut it ends with:\n' "$expected"
+  tail out
+  exit 1
+}
+
+mkdir lists
+printf 'x,y,z\n' > lists/a.sym
+: > out
+"$PROGRAM" lists > out 2> err &
+watcher=$!
+trap 'kill -KILL $watcher 2> /dev/null || true' EXIT
+expect_last 'a.sym: closed group (1 operation, 0 centering vectors)'
+
+# In place.
+printf -- '-y,x,z\n' >> lists/a.sym
+expect_last 'a.sym: 1 problem' '  missing: -x,-y,z  # line 2, then line 2'
+
+# By renaming a temporary file.
+sed -i 's/-y,x,z/-x,-y,z/' lists/a.sym
+expect_last 'a.sym: closed group (2 operations, 0 centering vectors)'
+
+# A hard link and a pipe are never closed after a write.
+ln lists/a.sym lists/linked.sym
+expect_last 'linked.sym: closed group (2 operations, 0 centering vectors)'
+mkfifo lists/pipe.sym
+expect_last 'pipe.sym: 1 problem' \
+  "  can't be read: it's a pipe, a socket or a device that can't be used here"
+
+mkdir -p lists/new/deep
+printf 'x,y,z\n' > lists/new/deep/b.sym
+expect_last 'new/deep/b.sym: closed group (1 operation, 0 centering vectors)'
+mv lists/new elsewhere
+expect_last 'new/deep/b.sym: removed'
+
+rm -r lists
+code=0
+wait $watcher || code=$?
+trap - EXIT
+test $code = 2
+grep -qx 'symwatch: lists was removed or moved' err
