@@ -1,6 +1,7 @@
 // These tests run the real main on a simulated machine.
 import file_details
 import io
+import tasks
 import server/scenarios {
   CommandResult, HostProcess, main_host, run_command, start_command, write_file,
 }
@@ -160,5 +161,69 @@ test "the watcher stops when its folder is gone" with scenarios {
 
     expect process.wait_for_exit(2s) == 2
     expect process.stderr().ends_with("symwatch: lists was removed or moved\n")
+  })
+}
+
+type Action = save_group | save_mistake | write_slowly | remove | move_to_b | move_folder | pause
+
+fn act(action: Action, name: Str) {
+  path: Path = "lists/sub/{name}"
+  io.make_folders("lists/sub")
+  match action {
+    :save_group => io.save(path, inversion)
+    :save_mistake => io.save(path, no_identity)
+    :write_slowly => {
+      io.remove(path)
+      file = io.create_new(path, replacing: none)
+      file.add(no_identity)
+      _ = tasks.sleep(1020ms)
+      file.add("x,y,z\n")
+      file.close()
+    }
+    :remove => io.remove(path)
+    :move_to_b => io.rename(path, "lists/sub/b.sym")
+    :move_folder => {
+      io.remove_tree("lists/moved")
+      io.rename("lists/sub", "lists/moved")
+    }
+    :pause => _ = tasks.sleep(50ms)
+  }
+}
+
+fn edit_in_turn(actions: [Action], name: Str) {
+  // An action fails if its file is missing or another editor gets in its way. That's a change too.
+  for action in actions {
+    act(action, name) catch _ {}
+  }
+}
+
+// The last report on each file that hasn't been reported as removed, in order of name.
+fn standing_reports(output: Str) -> Text {
+  var reports = Map<Text, Text>(), name = ""
+  for line in output.lines() {
+    if not line.starts_with(" ") {
+      name = line.cut(':').0
+      reports[name] = ""
+    }
+
+    reports[name] += "{line}\n"
+  }
+
+  reports.values().filter(text => not text.ends_with(": removed\n")).sorted().join("")
+}
+
+test "after several editors work at once, the last reports match the files" (
+  first: List<Action>,
+  second: List<Action>,
+) with scenarios {
+  with_folder(() => {
+    process = Session().process
+    as_editor(() => {
+      _ = tasks.all(() => edit_in_turn(first, "a.sym"), () => edit_in_turn(second, "b.sym"))
+    })
+
+    scenarios.wait(2s)
+    expect process.exit_code() is none
+    expect standing_reports(process.stdout()) == run_command("--once lists").stdout
   })
 }

@@ -43,6 +43,15 @@ expect_last 'new/deep/b.sym: closed group (1 operation, 0 centering vectors)'
 mv lists/new elsewhere
 expect_last 'new/deep/b.sym: removed'
 
+# While the watcher is stopped, overflow the kernel's queue, so that it drops the edits that follow.
+kill -STOP $watcher
+for _ in $(seq 10000); do : > lists/noise1; : > lists/noise2; done
+printf 'x,y,z\n' > lists/a.sym
+rm lists/linked.sym lists/pipe.sym
+kill -CONT $watcher
+expect_last 'a.sym: closed group (1 operation, 0 centering vectors)' \
+  'linked.sym: removed' 'pipe.sym: removed'
+
 rm -r lists
 code=0
 wait $watcher || code=$?
