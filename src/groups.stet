@@ -32,8 +32,17 @@ spec fn has_no_duplicates(centering: Centering, listed: [Symmetry]) -> Bool {
   }
 }
 
+spec fn is_misfit(centering: Centering, listed: [Symmetry], misfit: Misfit) -> Bool {
+  misfit.at < listed.size
+    and centering.vectors.has(misfit.vector)
+    and not is_present(centering, listed, after_shift(listed[misfit.at], misfit.vector))
+}
+
 pub fn check(centering: Centering, listed: [Symmetry]) -> Findings {
   require listed.size > 0
+  claim result.duplicates == closure.find_duplicates(centering, listed)
+  claim result.missing == closure.find_missing(centering, listed)
+  claim every misfit in result.misfits { is_misfit(centering, listed, misfit) }
   claim result.is_group() == (has_no_duplicates(centering, listed) and is_closed(centering, listed))
   claim if result.duplicates.is_empty() and result.missing.is_empty() {
     is_present(centering, listed, identity)
@@ -74,12 +83,14 @@ pub fn check(centering: Centering, listed: [Symmetry]) -> Findings {
 // Products of listed operations don't show whether the rotations suit the centering. A threefold
 // axis along the cell's diagonal closes by itself, but not in a C-centered cell.
 fn find_misfits(centering: Centering, listed: [Symmetry]) -> List<Misfit> {
+  claim every misfit in result { is_misfit(centering, listed, misfit) }
   claim result.is_empty()
     == every operation in listed { fits_centering(centering, listed, operation) }
 
   present = closure.classes_of(centering, listed)
   var misfits = List<Misfit>()
   for at, operation in listed {
+    invariant every misfit in misfits { is_misfit(centering, listed, misfit) }
     invariant misfits.is_empty()
       == every i in 0..at { fits_centering(centering, listed, listed[i]) }
 

@@ -8,6 +8,8 @@ import ./folders
 import ./output
 import ./watcher
 
+must only panic explicitly
+
 // Watches the .sym files in a folder, and says whether each lists a closed group of operations.
 data Options {
   folder: cli.File,

@@ -38,6 +38,8 @@ pub fn check(contents: [u8]) -> Report {
 }
 
 fn describe_misfit(entries: [Entry], misfit: Misfit) -> Text {
+  require misfit.at < entries.size
+
   entry = entries[misfit.at]
   turned = operations.rotate(entry.operation.matrix, misfit.vector)
   "line {entry.line_number}: turns the centering vector {vector_text(misfit.vector)}"
@@ -45,6 +47,8 @@ fn describe_misfit(entries: [Entry], misfit: Misfit) -> Text {
 }
 
 fn describe_duplicates(entries: [Entry], group: [Size]) -> Text {
+  require every at in group { at < entries.size }
+
   members =
     group.map(at => "line {entries[at].line_number} ({operation_text(entries[at].operation)})")
   "duplicates: {members.join(" = ")}"
@@ -53,6 +57,8 @@ fn describe_duplicates(entries: [Entry], group: [Size]) -> Text {
 // The reason is written as a comment, so that all that follows the colon can be pasted into the
 // list.
 fn describe_missing(entries: [Entry], product: Product) -> Text {
+  require product.first < entries.size, product.second < entries.size
+
   (first, second) = (entries[product.first].line_number, entries[product.second].line_number)
   "missing: {operation_text(product.operation)}  # line {first}, then line {second}"
 }
