@@ -53,12 +53,8 @@ pub fn find_duplicates(centering: Centering, listed: [Symmetry]) -> List<List<Si
     }
   } by {
     spec class = class_of(centering, listed[i])
-    prove classes.has(class)
     spec group = classes[class]
-    prove group.has(i) and group.has(j)
-    prove group.size >= 2
     prove classes.values().has(group)
-    prove groups.has(group)
   }
 
   groups
@@ -142,10 +138,7 @@ pub fn find_missing(centering: Centering, listed: [Symmetry]) -> List<Product> {
   prove every product in products {
     is_product_of(listed, product) and not is_present(centering, listed, product.operation)
   } by {
-    prove not present.has(class_of(centering, product.operation))
-    prove every other in listed { not are_alike(centering, product.operation, other) } by {
-      classes_match(centering, product.operation, other)
-    }
+    prove every other in listed { not are_alike(centering, product.operation, other) }
   }
 
   prove every a in listed {
@@ -158,15 +151,6 @@ pub fn find_missing(centering: Centering, listed: [Symmetry]) -> List<Product> {
     prove is_known(centering, present, missing, compose(a, b))
     if missing.get(class) is some(product) {
       classes_match(centering, compose(a, b), product.operation)
-      prove products.has(product)
-    } else {
-      prove every other in listed {
-        if class == class_of(centering, other) { are_alike(centering, compose(a, b), other) }
-      } by {
-        classes_match(centering, compose(a, b), other)
-      }
-
-      prove is_present(centering, listed, compose(a, b))
     }
   }
 
@@ -176,7 +160,6 @@ pub fn find_missing(centering: Centering, listed: [Symmetry]) -> List<Product> {
     }
   } by {
     prove missing.entry_list()[i].key != missing.entry_list()[j].key
-    classes_match(centering, products[i].operation, products[j].operation)
   }
 
   products

@@ -59,8 +59,6 @@ pub fn check(centering: Centering, listed: [Symmetry]) -> Findings {
     j < i and group.has(i) and group.has(j) and are_alike(centering, listed[i], listed[j])
   }
 
-  prove findings.duplicates.is_empty() == has_no_duplicates(centering, listed)
-  prove findings.missing.is_empty() == has_products(centering, listed)
   prove if findings.duplicates.is_empty() and findings.missing.is_empty() {
     is_present(centering, listed, identity)
   } by {

@@ -68,15 +68,17 @@ pub proof fn representatives_match(centering: Centering, a: Translation, b: Tran
   spec for_a = centering.representative(a)
   spec for_b = centering.representative(b)
   if for_a == for_b {
+    // Centering vectors lead from `a` to the shared representative, and from there to `b`.
     differs_both_ways(centering, for_a, a)
     differences_add(centering, a, for_a, b)
   }
 
   if centering.vectors.has(a.minus(b)) {
-    differs_both_ways(centering, a, b)
     differences_add(centering, for_a, a, b)
     differences_add(centering, for_b, b, a)
     prove b.plus(for_a.minus(b)) == for_a and a.plus(for_b.minus(a)) == for_b
+
+    // Each representative was a candidate for the other, so neither ranks lower.
     prove rank(for_a) == rank(for_b)
   }
 }

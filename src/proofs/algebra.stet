@@ -13,9 +13,6 @@ spec fn dot(row: Vector, t: Translation) -> Int { row.x * t.x + row.y * t.y + ro
 
 proof fn row_is_linear(row: Vector, s: Translation, t: Translation) {
   claim (dot(row, s) + dot(row, t) - dot(row, s.plus(t))) % 12 == 0
-
-  prove dot(row, s) + dot(row, t) - dot(row, s.plus(t))
-    == 12 * (row.x * ((s.x + t.x) / 12) + row.y * ((s.y + t.y) / 12) + row.z * ((s.z + t.z) / 12))
 }
 
 pub proof fn matrices_cancel(a: Symmetry, b: Symmetry, first: Symmetry) {

@@ -88,8 +88,7 @@ proof fn group_passes(centering: Centering, listed: [Symmetry]) {
   claim has_products(centering, listed)
   claim every operation in listed { fits_centering(centering, listed, operation) }
 
-  prove every a in listed { is_present(centering, listed, a) } by { classes_match(centering, a, a) }
-  prove has_products(centering, listed)
+  prove every a in listed { is_present(centering, listed, a) }
 
   has_identity(centering, listed)
   prove every a in listed {
@@ -97,7 +96,6 @@ proof fn group_passes(centering: Centering, listed: [Symmetry]) {
   } by {
     spec shift = Operation { ..identity, translation: vector }
     alike_in_turn(centering, shift, identity, listed_like(centering, listed, identity))
-    prove is_present(centering, listed, shift)
     prove compose(a, shift) == after_shift(a, vector)
   }
 }
@@ -115,7 +113,6 @@ proof fn alike_in_turn(centering: Centering, a: Operation, b: Operation, c: Oper
 
   classes_match(centering, a, b)
   classes_match(centering, b, c)
-  classes_match(centering, a, c)
 }
 
 proof fn alike_by_difference(centering: Centering, a: Operation, b: Operation) {
@@ -135,7 +132,6 @@ proof fn cancels(centering: Centering, a: Symmetry, b: Symmetry, first: Symmetry
 
   operations.matrices_cancel(a, b, first)
   alike_by_difference(centering, a, b)
-  alike_by_difference(centering, compose(a, first), compose(b, first))
   prove if a.matrix == b.matrix {
     compose(a, first).translation.minus(compose(b, first).translation)
       == a.translation.minus(b.translation)
