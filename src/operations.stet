@@ -84,9 +84,18 @@ pub spec fn image(operation: Operation, p: Point) -> Point {
   }
 }
 
-// A product moves every point as its two operations do in turn, give or take whole cells.
+spec fn difference(a: Point, b: Point) -> Point {
+  Point { x: a.x - b.x, y: a.y - b.y, z: a.z - b.z }
+}
+
+// A product moves every point as its two operations do in turn, give or take whole cells, and those
+// are the same for every point.
 pub proof fn product_acts_as_both(second: Symmetry, first: Symmetry, p: Point) {
   spec at_once = image(compose(second, first), p)
   spec in_turn = image(second, image(first, p))
   claim is_whole_cells(at_once.x - in_turn.x, at_once.y - in_turn.y, at_once.z - in_turn.z)
+
+  spec origin = Point { x: 0, y: 0, z: 0 }
+  claim difference(at_once, in_turn)
+    == difference(image(compose(second, first), origin), image(second, image(first, origin)))
 }
