@@ -23,6 +23,20 @@
 4. Each product that I'm told to add is the composition of two of my operations, and I don't have it
    already, up to centering. None is left out, and none is named twice.
 5. A line that can't be read exactly is pointed out. It's never skipped, rounded or guessed at.
-6. Soon after I stop editing, the last report on a file is about what's in it now, and no bad file
-   stops the watcher.
+6. Soon after I stop editing, the last report on a file is about what's in it now, and no mistake in
+   a file stops the watcher.
 7. My files are never changed.
+
+## Other rules
+- A file with lines that can't be read gets a report of all those lines, and no other checks.
+- Decimals are refused, even exact ones. So is a component that repeats a term, such as `x-x`.
+- A coefficient is at most 1,000,000 either way, so that products and determinants are exact.
+- Listing `0,0,0` as a centering vector, or the same vector twice, isn't a problem.
+- Lines may end with LF, CR LF or CR. A byte-order mark is ignored, and a comment may hold any bytes.
+- Files and folders whose names begin with a dot are ignored.
+- Symbolic links inside the folder aren't followed. One that's named like a list is reported as
+  unreadable, as is a pipe, and so is a file or a subfolder that the user may not read.
+- A file is checked 50 ms after it's saved. One that's still open is checked 1 s after its last write.
+- Every save or change of mode prints a report, even if it's the same as the last one.
+- A reported list that's deleted or moved away is reported as `removed`.
+- An empty folder can be watched, but `--once` refuses it.
