@@ -19,6 +19,21 @@ data Options {
 Options is cli.Cli { folder as "FOLDER" }
 
 fn check_once(top: Path) -> u8 {
+  // A pass means that there are lists, that nothing was out of reach, and that each is a group.
+  claim if succeeds and result == 0 {
+    any folders.scan(scanned) returned found {
+      scanned == top
+        and not found.lists.is_empty()
+        and found.unreadable_folders.is_empty()
+        and every name in found.lists { folders.check(top, name) returned some(:group(_, _)) }
+    }
+  }
+
+  // And a failure is always explained.
+  claim if succeeds and result == 1 {
+    any output.show(_, shown) returned _ { shown is :problems(_) }
+  }
+
   contents = folders.scan(top)
   for (name, reason) in contents.unreadable_folders {
     output.show(name, folders.unreadable(reason))
@@ -27,7 +42,13 @@ fn check_once(top: Path) -> u8 {
   if contents.lists.is_empty() { return stop("there are no .sym files in {top.display()}") }
 
   var all_are_groups = contents.unreadable_folders.is_empty()
-  for name in contents.lists {
+  for at, name in contents.lists {
+    invariant if all_are_groups {
+      contents.unreadable_folders.is_empty() and every i in 0..at {
+        folders.check(top, contents.lists[i]) returned some(:group(_, _))
+      }
+    }
+
     result = folders.check(top, name) else folders.unreadable(:missing)
     output.show(name, result)
     if result is :problems(_) { all_are_groups = false }

@@ -10,6 +10,7 @@ const inversion = "x,y,z\n-x,-y,-z\n"
 const inversion_report = "closed group (2 operations, 0 centering vectors)\n"
 const no_identity = "-x,-y,-z\n"
 const no_identity_report = "1 problem\n  missing: x,y,z  # line 1, then line 1\n"
+const denied = "1 problem\n  can't be read: access is denied\n"
 
 fn with_folder(scene: fn()) {
   scenarios.run(main, autostart: false, files: [("lists/a.sym", inversion)], scene)
@@ -50,11 +51,23 @@ test "what can't be read is a problem, and the rest is still checked" with scena
     write_file("lists/private/b.sym", inversion)
     set_mode("lists/0.sym", 0)
     set_mode("lists/private", 0)
-    denied = "1 problem\n  can't be read: access is denied\n"
     expect run_command("--once lists") == CommandResult {
       exit_code: 1,
       stdout: "private: {denied}0.sym: {denied}a.sym: {inversion_report}",
     }
+  })
+}
+
+test "one thing that can't be read is enough to fail, though every other list is a group"
+    with scenarios {
+  with_folder(() => {
+    write_file("lists/b.sym", inversion)
+    write_file("lists/c/d.sym", inversion)
+    (a, b, d) =
+      ("a.sym: {inversion_report}", "b.sym: {inversion_report}", "c/d.sym: {inversion_report}")
+    (name, stdout) = each(("b.sym", "{a}b.sym: {denied}{d}"), ("c", "c: {denied}{a}{b}"))
+    set_mode("lists/{name}", 0)
+    expect run_command("--once lists") == CommandResult { exit_code: 1, stdout }
   })
 }
 
@@ -134,7 +147,6 @@ test "files and subfolders are followed as they come and go" with scenarios {
 
 test "what can't be read is reported, and is checked once it can be" with scenarios {
   with_folder(() => {
-    denied = "1 problem\n  can't be read: access is denied\n"
     var session = Session()
     set_mode("lists/a.sym", 0)
     expect session.output_within(2s) == "a.sym: {denied}"
