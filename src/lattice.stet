@@ -15,6 +15,13 @@ spec fn has_sums(vectors: Set<Translation>) -> Bool {
   }
 }
 
+// Two of the listed vectors add up to `sum`, which is neither listed nor zero.
+pub spec fn is_missing_sum(listed: [Translation], sum: Translation) -> Bool {
+  sum != no_translation and not listed.has(sum) and any a in listed {
+    any b in listed { a.plus(b) == sum }
+  }
+}
+
 pub fn Centering.new(listed: [Translation]) -> Centering {
   claim if succeeds {
     every t: Translation {
@@ -26,15 +33,41 @@ pub fn Centering.new(listed: [Translation]) -> Centering {
     every b in listed { a.plus(b) == no_translation or listed.has(a.plus(b)) }
   }
 
+  claim if fails incomplete {
+    every t: Translation { incomplete.missing_sums.has(t) == is_missing_sum(listed, t) }
+  }
+
   var vectors = Set.of(listed)
   vectors.add(no_translation)
   missing_sums = missing_sums_of(vectors)
+  prove every t in missing_sums { is_missing_sum(listed, t) } by {
+    prove every a in vectors { a.plus(no_translation) == a and no_translation.plus(a) == a }
+    prove every a in vectors {
+      every b in vectors {
+        if a.plus(b) == t { listed.has(a) and listed.has(b) }
+      }
+    }
+  }
+
+  prove every a in listed {
+    every b in listed { vectors.has(a.plus(b)) or missing_sums.has(a.plus(b)) }
+  }
+
   if not missing_sums.is_empty() { fail IncompleteCentering { missing_sums } }
   Centering { vectors }
 }
 
 fn missing_sums_of(vectors: Set<Translation>) -> Set<Translation> {
   claim result.is_empty() == has_sums(vectors)
+  claim every sum in result {
+    not vectors.has(sum) and any a in vectors {
+      any b in vectors { a.plus(b) == sum }
+    }
+  }
+
+  claim every a in vectors {
+    every b in vectors { vectors.has(a.plus(b)) or result.has(a.plus(b)) }
+  }
 
   var missing = Set<Translation>()
   for a in vectors {

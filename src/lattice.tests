@@ -22,6 +22,13 @@ test "the sums that aren't listed are named" {
   }
 }
 
+test "every missing sum is named, but not the sums of those" {
+  sums = ["1/2,0,0", "1/4,1/2,0", "1/4,0,1/2", "0,1/2,1/2"].map(text => parse_vector(text))
+  expect centering_of(["1/4,0,0", "0,1/2,0", "0,0,1/2"]) fails IncompleteCentering {
+    missing_sums: Set.of(sums),
+  }
+}
+
 test "translations that differ by a centering vector share a representative" {
   centering = centering_of(["1/2,1/2,0"])
   expect centering.representative(parse_vector("3/4,1/4,1/3")) == parse_vector("1/4,3/4,1/3")
