@@ -32,9 +32,16 @@ spec fn has_no_duplicates(centering: Centering, listed: [Symmetry]) -> Bool {
   }
 }
 
+spec fn fits_centering(centering: Centering, listed: [Symmetry], operation: Symmetry) -> Bool {
+  every vector in centering.vectors {
+    is_present(centering, listed, after_shift(operation, vector))
+  }
+}
+
 spec fn is_misfit(centering: Centering, listed: [Symmetry], misfit: Misfit) -> Bool {
   misfit.at < listed.size
     and centering.vectors.has(misfit.vector)
+    and not centering.vectors.has(rotate(listed[misfit.at].matrix, misfit.vector))
     and not is_present(centering, listed, after_shift(listed[misfit.at], misfit.vector))
 }
 
@@ -43,6 +50,10 @@ pub fn check(centering: Centering, listed: [Symmetry]) -> Findings {
   claim result.duplicates == closure.find_duplicates(centering, listed)
   claim result.missing == closure.find_missing(centering, listed)
   claim every misfit in result.misfits { is_misfit(centering, listed, misfit) }
+  claim every at, operation in listed {
+    fits_centering(centering, listed, operation) or any misfit in result.misfits { misfit.at == at }
+  }
+
   claim result.is_group() == (has_no_duplicates(centering, listed) and is_closed(centering, listed))
   claim if result.duplicates.is_empty() and result.missing.is_empty() {
     is_present(centering, listed, identity)
@@ -82,6 +93,10 @@ pub fn check(centering: Centering, listed: [Symmetry]) -> Findings {
 // axis along the cell's diagonal closes by itself, but not in a C-centered cell.
 fn find_misfits(centering: Centering, listed: [Symmetry]) -> List<Misfit> {
   claim every misfit in result { is_misfit(centering, listed, misfit) }
+  claim every at, operation in listed {
+    fits_centering(centering, listed, operation) or any misfit in result { misfit.at == at }
+  }
+
   claim result.is_empty()
     == every operation in listed { fits_centering(centering, listed, operation) }
 
@@ -89,12 +104,24 @@ fn find_misfits(centering: Centering, listed: [Symmetry]) -> List<Misfit> {
   var misfits = List<Misfit>()
   for at, operation in listed {
     invariant every misfit in misfits { is_misfit(centering, listed, misfit) }
+    invariant every i in 0..at {
+      fits_centering(centering, listed, listed[i]) or any misfit in misfits { misfit.at == i }
+    }
+
     invariant misfits.is_empty()
       == every i in 0..at { fits_centering(centering, listed, listed[i]) }
 
     stray = centering.vectors.keys()
       .first_where(vector => not present.has(class_of(centering, after_shift(operation, vector))))
-    if stray is some(vector) { misfits.push(Misfit { at, vector }) }
+    if stray is some(vector) {
+      prove not centering.vectors.has(rotate(operation.matrix, vector)) by {
+        alike_by_difference(centering, after_shift(operation, vector), operation)
+        prove after_shift(operation, vector).translation.minus(operation.translation)
+          == rotate(operation.matrix, vector)
+      }
+
+      misfits.push(Misfit { at, vector })
+    }
   }
 
   misfits
@@ -102,6 +129,8 @@ fn find_misfits(centering: Centering, listed: [Symmetry]) -> List<Misfit> {
 
 // Returns the operation that moves by `vector`, and then applies `operation`.
 fn after_shift(operation: Symmetry, vector: Translation) -> Symmetry {
+  claim result == compose(operation, Operation { ..identity, translation: vector })
+
   Operation {
     ..operation,
     translation: rotate(operation.matrix, vector).plus(operation.translation),

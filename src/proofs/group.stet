@@ -7,12 +7,6 @@ spec fn has_products(centering: Centering, listed: [Symmetry]) -> Bool {
   }
 }
 
-spec fn fits_centering(centering: Centering, listed: [Symmetry], operation: Symmetry) -> Bool {
-  every vector in centering.vectors {
-    is_present(centering, listed, after_shift(operation, vector))
-  }
-}
-
 // Multiplying by the first operation sends different classes to different classes. There are only
 // so many, so some operation is sent to the first one's own class, and that's the identity.
 proof fn has_identity(centering: Centering, listed: [Symmetry]) {
