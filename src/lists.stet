@@ -12,25 +12,101 @@ pub data Listing {
   bad_lines: List<BadLine> = [],
 }
 
+// `blank` is also a line that only has a comment.
+pub type Line = blank | operation(Symmetry) | centering(Translation) | bad(Mistake)
+
 pub fn parse(contents: [u8]) -> Listing {
-  // A comment may be in any encoding. A lone CR ends a line too, or a comment would hide the rest.
-  text = contents.utf8_lossy().replace("\r\n", "\n").replace("\r", "\n")
+  spec lines = text_of(contents).lines()
+
+  // No line is skipped.
+  claim every index, line in lines { has_line(result, index + 1, read_line(line)) }
+
+  // Nothing is made up, listed twice or put under another line's number.
+  claim every entry in result.entries {
+    1 <= entry.line_number <= lines.size
+      and read_line(lines[entry.line_number - 1]) == :operation(entry.operation)
+  }
+
+  claim every bad in result.bad_lines {
+    1 <= bad.line_number <= lines.size
+      and read_line(lines[bad.line_number - 1]) == :bad(bad.mistake)
+  }
+
+  claim every vector in result.centering_vectors {
+    any line in lines { read_line(line) == :centering(vector) }
+  }
+
+  claim is_in_order(result)
+
+  text = text_of(contents)
   var listing = Listing {}
-  for index, line in text.trim_prefix("\u{feff}").lines() {
+  for index, line in text.lines() {
+    invariant every i in 0..index { has_line(listing, i + 1, read_line(lines[i])) }
+    invariant every entry in listing.entries {
+      1 <= entry.line_number <= index
+        and read_line(lines[entry.line_number - 1]) == :operation(entry.operation)
+    }
+
+    invariant every bad in listing.bad_lines {
+      1 <= bad.line_number <= index and read_line(lines[bad.line_number - 1]) == :bad(bad.mistake)
+    }
+
+    invariant every vector in listing.centering_vectors {
+      any i in 0..index { read_line(lines[i]) == :centering(vector) }
+    }
+
+    invariant is_in_order(listing)
+
     line_number = index + 1
-    listing.add_line(line_number, line) catch mistake {
-      listing.bad_lines.push(BadLine { line_number, mistake })
+    match read_line(line) {
+      :blank => {}
+      :operation(operation) => listing.entries.push(Entry { line_number, operation })
+      :centering(vector) => listing.centering_vectors.push(vector)
+      :bad(mistake) => listing.bad_lines.push(BadLine { line_number, mistake })
     }
   }
 
   listing
 }
 
-fn Listing.add_line(edit self, line_number: Int, line: Str) {
+spec fn has_line(listing: Listing, line_number: Int, line: Line) -> Bool {
+  match line {
+    :blank => true
+    :operation(operation) => any entry in listing.entries {
+      entry.line_number == line_number and entry.operation == operation
+    }
+    :centering(vector) => listing.centering_vectors.has(vector)
+    :bad(mistake) => any bad in listing.bad_lines {
+      bad.line_number == line_number and bad.mistake == mistake
+    }
+  }
+}
+
+spec fn is_in_order(listing: Listing) -> Bool {
+  Listing { entries, bad_lines, .. } = listing
+  (every i in 1..entries.size { entries[i - 1].line_number < entries[i].line_number })
+    and every i in 1..bad_lines.size { bad_lines[i - 1].line_number < bad_lines[i].line_number }
+}
+
+// A comment may be in any encoding. A lone CR ends a line too, or a comment would hide the rest.
+pub fn text_of(contents: [u8]) -> Text {
+  contents.utf8_lossy().trim_prefix("\u{feff}").replace("\r\n", "\n").replace("\r", "\n")
+}
+
+pub fn read_line(line: Str) -> Line {
+  // A line is only passed over if there's nothing but white space before its comment.
+  claim if result is :blank { line.cut('#').0.is_blank() }
+
   (content, _comment) = line.cut('#')
+  read_content(content) catch mistake { :bad(mistake) }
+}
+
+fn read_content(content: Str) -> Line {
   if content.trim().strip_prefix("centering") is some(vector) {
-    @centering_vectors.push(notation.parse_vector(vector))
-  } else if not content.is_blank() {
-    @entries.push(Entry { line_number, operation: notation.parse_operation(content) })
+    :centering(notation.parse_vector(vector))
+  } else if content.is_blank() {
+    :blank
+  } else {
+    :operation(notation.parse_operation(content))
   }
 }
