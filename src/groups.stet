@@ -16,7 +16,7 @@ pub fn Findings.is_group(self) -> Bool {
 }
 
 // This covers all that the list stands for: each operation, plus any centering vector.
-spec fn is_closed(centering: Centering, listed: [Symmetry]) -> Bool {
+pub spec fn is_closed(centering: Centering, listed: [Symmetry]) -> Bool {
   every a: Symmetry {
     every b: Symmetry {
       if is_present(centering, listed, a) and is_present(centering, listed, b) {
@@ -26,7 +26,7 @@ spec fn is_closed(centering: Centering, listed: [Symmetry]) -> Bool {
   }
 }
 
-spec fn has_no_duplicates(centering: Centering, listed: [Symmetry]) -> Bool {
+pub spec fn has_no_duplicates(centering: Centering, listed: [Symmetry]) -> Bool {
   every i in 0..listed.size {
     every j in 0..i { not are_alike(centering, listed[i], listed[j]) }
   }

@@ -2,39 +2,87 @@
 import ./closure { Product }
 import ./groups { Misfit }
 import ./lattice { Centering }
-import ./lists { Entry }
+import ./lists { BadLine, Entry, Listing }
 import ./notation { operation_text, vector_text }
 import ./operations
+import ./translations { Translation }
 
 pub type Report = group(operations: Int, centering_vectors: Int) | problems(List<Text>)
 
+const no_operations = "no operations are listed, not even x,y,z"
+
 pub fn check(contents: [u8]) -> Report {
-  listing = lists.parse(contents)
+  spec listing = lists.parse(contents)
+  spec listed = listing.entries.map(entry => entry.operation)
+
+  // A file is called a group exactly when all of it was read, and it is one.
+  claim (result is :group(_, _))
+    == (listing.bad_lines.is_empty()
+      and Centering(listing.centering_vectors) returns centering
+      and not listed.is_empty()
+      and groups.has_no_duplicates(centering, listed)
+      and groups.is_closed(centering, listed))
+
+  claim if result is :group(operation_count, vector_count) {
+    Centering(listing.centering_vectors) returns centering
+      and closure.is_present(centering, listed, operations.identity)
+      and operation_count == listed.size
+      and vector_count == centering.vectors.size - 1
+  }
+
+  // Any other file has a problem for each thing that was found, and no others.
+  claim if result is :problems(problems) { not problems.is_empty() }
+  claim if result is :problems(problems) and not listing.bad_lines.is_empty() {
+    problems == listing.bad_lines.map(bad => describe_bad_line(bad))
+  }
+
+  claim if result is :problems(problems)
+      and listing.bad_lines.is_empty()
+      and Centering(listing.centering_vectors) fails incomplete {
+    problems == incomplete.missing_sums.keys().map(sum => describe_missing_sum(sum))
+  }
+
+  claim if result is :problems(problems)
+      and listing.bad_lines.is_empty()
+      and Centering(listing.centering_vectors) returns centering {
+    if listed.is_empty() {
+      problems == [no_operations]
+    } else {
+      findings = groups.check(centering, listed)
+      problems
+        == findings.misfits.map(misfit => describe_misfit(listing.entries, misfit))
+          + findings.duplicates.map(group => describe_duplicates(listing.entries, group))
+          + findings.missing.map(product => describe_missing(listing.entries, product))
+    }
+  }
+
+  Listing { entries, centering_vectors, bad_lines } = lists.parse(contents)
 
   // Going on without a line, or without a centering vector, would name products that aren't
   // missing.
-  if not listing.bad_lines.is_empty() {
-    return :problems(listing.bad_lines.map(bad => "line {bad.line_number}: {bad.mistake.message}"))
+  if not bad_lines.is_empty() {
+    return :problems(bad_lines.map(bad => describe_bad_line(bad)))
   }
 
-  centering = Centering(listing.centering_vectors) catch incomplete {
-    return :problems(incomplete.missing_sums.map(sum => {
-      "missing: centering {vector_text(sum)}  # a sum of listed centering vectors"
-    }))
+  centering = Centering(centering_vectors) catch incomplete {
+    return :problems(incomplete.missing_sums.keys().map(sum => describe_missing_sum(sum)))
   }
 
-  entries = listing.entries
-  if entries.is_empty() {
-    return :problems(["no operations are listed, not even x,y,z"])
-  }
+  if entries.is_empty() { return :problems([no_operations]) }
 
   findings = groups.check(centering, entries.map(entry => entry.operation))
   if findings.is_group() { return :group(entries.size, centering.vectors.size - 1) }
 
   var problems = findings.misfits.map(misfit => describe_misfit(entries, misfit))
-  for group in findings.duplicates { problems.push(describe_duplicates(entries, group)) }
-  for product in findings.missing { problems.push(describe_missing(entries, product)) }
+  problems.append(findings.duplicates.map(group => describe_duplicates(entries, group)))
+  problems.append(findings.missing.map(product => describe_missing(entries, product)))
   :problems(problems)
+}
+
+fn describe_bad_line(bad: BadLine) -> Text { "line {bad.line_number}: {bad.mistake.message}" }
+
+fn describe_missing_sum(sum: Translation) -> Text {
+  "missing: centering {vector_text(sum)}  # a sum of listed centering vectors"
 }
 
 fn describe_misfit(entries: [Entry], misfit: Misfit) -> Text {
@@ -47,7 +95,7 @@ fn describe_misfit(entries: [Entry], misfit: Misfit) -> Text {
 }
 
 fn describe_duplicates(entries: [Entry], group: [Size]) -> Text {
-  require every at in group { at < entries.size }
+  proved require every at in group { at < entries.size }
 
   members =
     group.map(at => "line {entries[at].line_number} ({operation_text(entries[at].operation)})")
@@ -65,6 +113,12 @@ fn describe_missing(entries: [Entry], product: Product) -> Text {
 
 // Returns one line about the file, and then an indented line for each problem.
 pub fn Report.text_for(self, name: Str) -> Text {
+  claim if self is :problems(problems) {
+    result
+      == "{name}: {problems.size.with_noun("problem", "problems")}\n".bytes
+        + problems.flat_map(problem => "  {problem}\n".bytes)
+  }
+
   match self {
     :group(operation_count, vector_count) => {
       listed = operation_count.with_noun("operation", "operations")
