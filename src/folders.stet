@@ -24,6 +24,12 @@ pub fn scan(top: Path) -> Contents {
 
 // Returns none if there's no longer such a file.
 pub fn check(top: Path, name: Str) -> Report? {
+  claim io.Folder.read.calls.size <= 1
+  claim before io.Folder.open_to_read(opened) { opened == top }
+  claim before io.Folder.read(_, path) { path == name }
+  claim every io.Folder.read returned contents { result == report.check(contents) }
+  claim if result is some(:group(_, _)) { io.Folder.read returned _ }
+
   // A Folder doesn't wait on a named pipe, or follow a link to a file whose saves we wouldn't see.
   // It isn't kept open, because Linux would then put off reporting that the folder was removed.
   contents = io.Folder.open_to_read(top).read(name) catch e {
@@ -34,4 +40,8 @@ pub fn check(top: Path, name: Str) -> Report? {
   report.check(contents)
 }
 
-pub fn unreadable(reason: FsError) -> Report { :problems(["can't be read: {reason}"]) }
+pub fn unreadable(reason: FsError) -> Report {
+  claim result is :problems([_])
+
+  :problems(["can't be read: {reason}"])
+}

@@ -10,6 +10,20 @@ import ./watcher
 
 must only panic explicitly
 
+// The user's files are never changed.
+claim never uses files except [files.read]
+claim never uses programs
+
+// Whatever is printed about a file is what the latest check of that file found. The only other
+// reports are on what couldn't be read.
+claim never uses Stdout except [output.show, output.show_removed, cli.read, cli.report]
+
+claim before output.show(name, shown) {
+  last folders.check(_, name) returned some(shown) or last folders.unreadable returned shown
+}
+
+claim before output.show_removed(name) { last folders.check(_, name) returned none }
+
 // Watches the .sym files in a folder, and says whether each lists a closed group of operations.
 data Options {
   folder: cli.File,

@@ -3,8 +3,12 @@ import io
 import printf
 import ./report { Report }
 
-pub fn show(name: Str, result: Report) {
-  io.write_stdout(result.text_for(printf.replace_control_chars(name)))
+pub fn show(name: Str, report: Report) {
+  claim if succeeds {
+    io.printed() == report.text_for(printf.replace_control_chars(name)).bytes
+  }
+
+  io.write_stdout(report.text_for(printf.replace_control_chars(name)))
 }
 
 pub fn show_removed(name: Str) {
