@@ -1,6 +1,7 @@
 // These tests run the real main on a simulated machine.
 import file_details
 import io
+import sim
 import tasks
 import server/scenarios {
   CommandResult, HostProcess, main_host, run_command, start_command, write_file,
@@ -237,5 +238,46 @@ test "after several editors work at once, the last reports match the files" (
     scenarios.wait(2s)
     expect process.exit_code() is none
     expect standing_reports(process.stdout()) == run_command("--once lists").stdout
+  })
+}
+
+// Holds the watcher before each of its file operations in turn, and saves a list just then. `work`
+// sets the watcher going, and returns it.
+fn save_during(name: Str, work: concurrent fn() -> HostProcess) {
+  last_operation = 40
+  operation = each(1..=last_operation)
+  (process, saved) = sim.pause_at_file_operation(
+    operation,
+    1m,
+    () => {
+      watcher = work()
+      scenarios.wait(2s)
+      watcher
+    },
+    _ => write_file("lists/{name}", no_identity),
+  )
+
+  if operation == last_operation { expect saved is none }  // So no operation was left out.
+  scenarios.wait(2s)
+  expect standing_reports(process.stdout()) == run_command("--once lists").stdout
+}
+
+test "a list that's saved at any point of the watcher's start is reported" with scenarios {
+  with_folder(() => {
+    write_file("lists/sub/b.sym", inversion)
+    save_during(
+      each("a.sym", "new.sym", "sub/new.sym", "new/new.sym"),
+      () => start_command("lists"),
+    )
+  })
+}
+
+test "a list that's saved at any point of a new folder's check is reported" with scenarios {
+  with_folder(() => {
+    process = Session().process
+    save_during(each("sub/b.sym", "sub/new.sym"), () => {
+      write_file("lists/sub/b.sym", inversion)
+      process
+    })
   })
 }

@@ -14,6 +14,10 @@ type Watcher { top: Path, schedule: Schedule, reported: Set<Text> }
 
 pub fn run(top: Path) {
   // The watch starts before the first look, so that no save can fall between them.
+  claim before folders.scan(scanned) {
+    scanned == top and file_watch.watch_tree_filtered(top) returned _
+  }
+
   var watch = file_watch.watch_tree_filtered(top, [], is_ignored)
   var watcher = Watcher { top, schedule: Schedule(), reported: Set() }
   watcher.note_all()
