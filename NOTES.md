@@ -37,6 +37,9 @@
 - Symbolic links inside the folder aren't followed. One that's named like a list is reported as
   unreadable, as is a pipe, and so is a file or a subfolder that the user may not read.
 - A file is checked 50 ms after it's saved. One that's still open is checked 1 s after its last write.
-- Every save or change of mode prints a report, even if it's the same as the last one.
+- Every save or change of mode prints a report, even if it's the same as the last one. A change to a
+  folder's mode or times prints one for each list below it, or for every list if a folder below it
+  was unreadable.
+- A report that a subfolder can't be read isn't withdrawn. Once it can be, its lists are reported.
 - A reported list that's deleted or moved away is reported as `removed`.
 - An empty folder can be watched, but `--once` refuses it.

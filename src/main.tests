@@ -163,6 +163,81 @@ test "what can't be read is reported, and is checked once it can be" with scenar
   })
 }
 
+test "a list that couldn't be reached is checked again when its folder's mode changes"
+    with scenarios {
+  with_folder(() => {
+    var session = Session()
+    write_file("lists/sub/b.sym", inversion)
+    expect session.output_within(2s) == "sub/b.sym: {inversion_report}"
+
+    as_editor(() => {
+      io.save("lists/sub/b.sym", no_identity)
+      file_details.chmod("lists/sub", 0o600)
+    })
+
+    expect session.output_within(2s) == "sub/b.sym: {denied}"
+    set_mode("lists/sub", 0o755)
+    expect session.output_within(2s) == "sub/b.sym: {no_identity_report}"
+    set_mode("lists", 0o700)
+    expect session.output_within(2s) == "a.sym: {inversion_report}sub/b.sym: {no_identity_report}"
+  })
+}
+
+test "a list that's deleted as its folder is closed off is reported as removed in the end"
+    with scenarios {
+  with_folder(() => {
+    var session = Session()
+    write_file("lists/sub/b.sym", inversion)
+    expect session.output_within(2s) == "sub/b.sym: {inversion_report}"
+
+    as_editor(() => {
+      io.remove("lists/sub/b.sym")
+      file_details.chmod("lists/sub", 0o600)
+    })
+
+    expect session.output_within(2s) == "sub/b.sym: {denied}"
+    set_mode("lists/sub", 0o755)
+    expect session.output_within(2s) == "sub/b.sym: removed\n"
+  })
+}
+
+test "a folder that arrives as the one above it is closed off is checked once that's opened"
+    with scenarios {
+  with_folder(() => {
+    write_file("lists/sub/notes.txt", "")
+    write_file("drafts/b.sym", inversion)
+    var session = Session()
+    session.process.signal(:stop)
+    as_editor(() => {
+      io.rename("drafts", "lists/sub/deep")
+      file_details.chmod("lists/sub", each(0, 0o600))
+    })
+
+    session.process.signal(:cont)
+    expect session.output_within(2s) == "sub/deep: {denied}sub: {denied}a.sym: {inversion_report}"
+    set_mode("lists/sub", 0o755)
+    expect session.output_within(2s) == "sub/deep/b.sym: {inversion_report}"
+    write_file("lists/sub/deep/b.sym", no_identity)
+    expect session.output_within(2s) == "sub/deep/b.sym: {no_identity_report}"
+  })
+}
+
+test "a folder that couldn't be read at the start is checked once it can be" with scenarios {
+  with_folder(() => {
+    write_file("lists/sub/b.sym", inversion)
+    write_file("lists/sub/deep/c.sym", inversion)
+    set_mode("lists/sub", each(0, 0o300, 0o600))
+    var session = Session { process: start_command("lists") }
+    expect session.output_within(2s) == "sub: {denied}a.sym: {inversion_report}"
+
+    set_mode("lists/sub", 0o755)
+    expect session.output_within(2s)
+      == "sub/b.sym: {inversion_report}sub/deep/c.sym: {inversion_report}"
+    write_file("lists/sub/deep/c.sym", no_identity)
+    expect session.output_within(2s) == "sub/deep/c.sym: {no_identity_report}"
+  })
+}
+
 test "the watcher stops when its folder is gone" with scenarios {
   with_folder(() => {
     process = Session().process
@@ -177,7 +252,21 @@ test "the watcher stops when its folder is gone" with scenarios {
   })
 }
 
-type Action = save_group | save_mistake | write_slowly | remove | move_to_b | move_folder | pause
+type Action =
+  | save_group
+  | save_mistake
+  | write_slowly
+  | remove
+  | move_to_b
+  | move_folder
+  | pause
+  | overwrite
+  | hide
+  | replace_with_folder
+  | forbid_listing
+  | forbid_entering
+  | allow
+  | rest
 
 fn act(action: Action, name: Str) {
   path: Path = "lists/sub/{name}"
@@ -200,6 +289,21 @@ fn act(action: Action, name: Str) {
       io.rename("lists/sub", "lists/moved")
     }
     :pause => _ = tasks.sleep(50ms)
+    :overwrite => {
+      file = io.open_to_write(path)
+      file.resize(0)
+      file.add("x,y\n")
+      file.close()
+    }
+    :hide => io.rename(path, "lists/sub/.{name}")
+    :replace_with_folder => {
+      io.remove(path)
+      io.make_folders(path)
+    }
+    :forbid_listing => file_details.chmod("lists/sub", 0o300)
+    :forbid_entering => file_details.chmod("lists/sub", 0o600)
+    :allow => file_details.chmod("lists/sub", 0o755)
+    :rest => _ = tasks.sleep(2s)
   }
 }
 
@@ -210,8 +314,10 @@ fn edit_in_turn(actions: [Action], name: Str) {
   }
 }
 
-// The last report on each file that hasn't been reported as removed, in order of name.
-fn standing_reports(output: Str) -> Text {
+// The last report on each file that hasn't been reported as removed, in order of name. A report
+// that a folder can't be read is never withdrawn, so that's left out for the names in
+// `folder_names`.
+fn standing_reports(output: Str, folder_names: [Text] = []) -> Text {
   var reports = Map<Text, Text>(), name = ""
   for line in output.lines() {
     if not line.starts_with(" ") {
@@ -222,7 +328,12 @@ fn standing_reports(output: Str) -> Text {
     reports[name] += "{line}\n"
   }
 
-  reports.values().filter(text => not text.ends_with(": removed\n")).sorted().join("")
+  reports.retain((reported, text) => {
+    not text.ends_with(": removed\n")
+      and not (folder_names.has(reported) and text.ends_with(denied))
+  })
+
+  reports.values().sorted().join("")
 }
 
 test "after several editors work at once, the last reports match the files" (
@@ -233,11 +344,19 @@ test "after several editors work at once, the last reports match the files" (
     process = Session().process
     as_editor(() => {
       _ = tasks.all(() => edit_in_turn(first, "a.sym"), () => edit_in_turn(second, "b.sym"))
+      for folder in ["sub", "moved"] {
+        file_details.chmod("lists/{folder}", 0o755) catch _ {}
+      }
     })
 
     scenarios.wait(2s)
+    var folder_names: List<Text> = ["sub", "moved"]
+    if (first + second).has(:replace_with_folder) {
+      folder_names += ["sub/a.sym", "sub/b.sym", "moved/a.sym", "moved/b.sym"]
+    }
+
     expect process.exit_code() is none
-    expect standing_reports(process.stdout()) == run_command("--once lists").stdout
+    expect standing_reports(process.stdout(), folder_names) == run_command("--once lists").stdout
   })
 }
 

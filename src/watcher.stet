@@ -1,6 +1,6 @@
 // Checks every list in a folder, and then checks each one again whenever it changes.
-import file_watch
-import system
+import file_watch { TreeWatch }
+import system { FsError }
 import tasks
 import unix { Change }
 import ./folders
@@ -10,7 +10,13 @@ import ./schedule { Schedule }
 pub type FolderGone {}
 
 // `reported` has the files that the user last heard of as being there.
-type Watcher { top: Path, schedule: Schedule, reported: Set<Text> }
+type Watcher {
+  top: Path,
+  watch: TreeWatch,
+  schedule: Schedule,
+  reported: Set<Text> = Set(),
+  unreadable_folders: Set<Text> = Set(),
+}
 
 pub fn run(top: Path) {
   // The watch starts before the first look, so that no save can fall between them.
@@ -18,8 +24,8 @@ pub fn run(top: Path) {
     scanned == top and file_watch.watch_tree_filtered(top) returned _
   }
 
-  var watch = file_watch.watch_tree_filtered(top, [], is_ignored)
-  var watcher = Watcher { top, schedule: Schedule(), reported: Set() }
+  watch = file_watch.watch_tree_filtered(top, [], is_ignored)
+  var watcher = Watcher { top, watch, schedule: Schedule() }
   watcher.note_all()
   Log.line("symwatch: watching the .sym files in {top.display()}")
 
@@ -27,7 +33,8 @@ pub fn run(top: Path) {
     for name in watcher.schedule.take_due(Clock.monotonic()) { watcher.recheck(name) }
 
     time_limit = watcher.schedule.time_to_next(Clock.monotonic())
-    changes = tasks.limit_waits(time_limit, () => watch.next_skipping(is_ignored)) else continue
+    changes =
+      tasks.limit_waits(time_limit, () => watcher.watch.next_skipping(is_ignored)) else continue
     for change in changes { watcher.note(change) }
   }
 }
@@ -43,11 +50,20 @@ fn Watcher.note(edit self, change: Change) {
   match change.kind {
     :watch_ended => fail FolderGone {}
     :events_lost => @note_all()
-    :unreadable => output.show(name, folders.unreadable(:denied))
+    :unreadable => @note_unreadable(name, :denied)
 
-    // One change stands for all that was in a folder.
-    :removed | :moved_away if change.is_folder => for list in @reported {
-      if list.starts_with("{name}/") { @schedule.note(list, change.kind, now) }
+    // One change stands for all that was in a folder, and a folder's mode decides whether that can
+    // be read.
+    :removed | :moved_away | :metadata_changed if change.is_folder => {
+      for list in @reported {
+        if is_below(list, name) { @schedule.note(list, change.kind, now) }
+      }
+
+      // The watch only tries a folder again when its own mode changes, and not its parent's.
+      if change.kind is :metadata_changed
+          and @unreadable_folders.any(folder => is_below(folder, name)) {
+        @watch.rescan()
+      }
     }
     else => if not change.is_folder and folders.is_list(name) {
       @schedule.note(name, change.kind, now)
@@ -55,12 +71,19 @@ fn Watcher.note(edit self, change: Change) {
   }
 }
 
+// The top folder's name is empty.
+fn is_below(name: Str, folder: Str) -> Bool { folder.is_empty() or name.starts_with("{folder}/") }
+
+fn Watcher.note_unreadable(edit self, folder: Str, reason: FsError) {
+  @unreadable_folders.add(folder)
+  output.show(folder, folders.unreadable(reason))
+}
+
 // Any file may have been saved or removed without our being told.
 fn Watcher.note_all(edit self) {
   contents = folders.scan(@top)
-  for (name, reason) in contents.unreadable_folders {
-    output.show(name, folders.unreadable(reason))
-  }
+  @unreadable_folders.clear()
+  for (name, reason) in contents.unreadable_folders { @note_unreadable(name, reason) }
 
   now = Clock.monotonic()
   for name in contents.lists + @reported.keys() { @schedule.note(name, :events_lost, now) }
