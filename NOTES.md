@@ -29,6 +29,8 @@
 
 ## Other rules
 - A file with lines that can't be read gets a report of all those lines, and no other checks.
+- A file whose check runs out of memory is reported as such, with none of its findings, and the other
+  files are still checked. The limit is the machine's or the container's memory, or `STET_MEMORY`.
 - Decimals are refused, even exact ones. So is a component that repeats a term, such as `x-x`.
 - A coefficient is at most 1,000,000 either way, so that products and determinants are exact.
 - Listing `0,0,0` as a centering vector, or the same vector twice, isn't a problem.

@@ -1,6 +1,7 @@
 // Finds and reads the lists in a folder. A name here is a path below that folder, such as a/b.sym.
 import io
 import system { FsError }
+import tasks
 import ./report { Report }
 
 pub data Contents { lists: List<Text>, unreadable_folders: List<(Text, FsError)> }
@@ -24,6 +25,18 @@ pub fn scan(top: Path) -> Contents {
 
 // Returns none if there's no longer such a file.
 pub fn check(top: Path, name: Str) -> Report? {
+  claim read_and_check.calls.size <= 1
+  claim read_and_check(top, name) returned result or result is some(:problems([_]))
+
+  // A list that isn't a group can lack as many products as the square of its length. If they don't
+  // fit in memory, the other files still have to be checked.
+  tasks.isolated(() => read_and_check(top, name)) catch stop {
+    if stop.reason is not :memory { panic("the check of a list was stopped: {stop}") }
+    :problems(["can't be checked: it needs more memory than there is"])
+  }
+}
+
+fn read_and_check(top: Path, name: Str) -> Report? {
   claim io.Folder.read.calls.size <= 1
   claim before io.Folder.open_to_read(opened) { opened == top }
   claim before io.Folder.read(_, path) { path == name }

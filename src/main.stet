@@ -19,7 +19,7 @@ claim never uses programs
 claim never uses Stdout except [output.show, output.show_removed, cli.read, cli.report]
 
 claim before output.show(name, shown) {
-  last folders.check(_, name) returned some(shown) or last folders.unreadable returned shown
+  last folders.check(_, name) returned some(shown) or folders.unreadable returned shown
 }
 
 claim before output.show_removed(name) { last folders.check(_, name) returned none }
