@@ -1,10 +1,11 @@
-// Compares whole reports with a slow model that's written from SPEC.md. The model only borrows the
-// program's spelling of an operation, which has tests of its own.
-import ./notation
-import ./report
+// Compares whole reports with a slow model that's written from SPEC.md and NOTES.md, and shares no
+// code with the program.
+import ./report { Report }
 
 // An augmented matrix: each row is three coefficients and a translation in twelfths.
 type Rows = [[Int; 4]; 3]
+
+type Twelfths = [Int; 3]
 
 table Rotation | rows: Rows {
   same         | [[1, 0, 0, 0], [0, 1, 0, 0], [0, 0, 1, 0]]
@@ -15,7 +16,7 @@ table Rotation | rows: Rows {
   diagonal     | [[0, 0, 1, 0], [1, 0, 0, 0], [0, 1, 0, 0]]
 }
 
-table Shift   | twelfths: [Int; 3] {
+table Shift   | twelfths: Twelfths {
   still       | [0, 0, 0]
   whole_cells | [12, -24, 0]
   face        | [6, -6, 0]
@@ -24,7 +25,7 @@ table Shift   | twelfths: [Int; 3] {
   uneven      | [1, 3, -7]
 }
 
-table Lattice  | vectors: List<[Int; 3]> {
+table Lattice  | vectors: List<Twelfths> {
   primitive    | [[0, 0, 0]]
   one_face     | [[0, 0, 0], [6, 6, 0]]
   body         | [[0, 0, 0], [6, 6, 6]]
@@ -32,7 +33,7 @@ table Lattice  | vectors: List<[Int; 3]> {
   all_faces    | [[0, 0, 0], [0, 6, 6], [6, 0, 6], [6, 6, 0]]
 }
 
-fn shifted(rows: Rows, twelfths: [Int; 3]) -> Rows {
+fn shifted(rows: Rows, twelfths: Twelfths) -> Rows {
   var moved = rows
   for i in 0..3 { moved[i][3] += twelfths[i] }
   moved
@@ -50,10 +51,18 @@ fn times(a: Rows, b: Rows) -> Rows {
   product
 }
 
-fn is_alike(lattice: Lattice, a: Rows, b: Rows) -> Bool {
-  lattice.vectors.any(vector => {
-    [0, 1, 2].all(i => a[i][..3] == b[i][..3] and (a[i][3] - b[i][3] - vector[i]) % 12 == 0)
-  })
+fn is_among(vectors: [Twelfths], vector: Twelfths) -> Bool {
+  vectors.any(other => [0, 1, 2].all(i => (vector[i] - other[i]) % 12 == 0))
+}
+
+// `vectors` are the listed centering vectors, which needn't include 0,0,0.
+fn is_centering(vectors: [Twelfths], vector: Twelfths) -> Bool {
+  is_among(vectors, vector) or is_among([[0, 0, 0]], vector)
+}
+
+fn is_alike(vectors: [Twelfths], a: Rows, b: Rows) -> Bool {
+  [0, 1, 2].all(i => a[i][..3] == b[i][..3])
+    and is_centering(vectors, [a[0][3] - b[0][3], a[1][3] - b[1][3], a[2][3] - b[2][3]])
 }
 
 fn signed(n: Int) -> Text {
@@ -64,15 +73,72 @@ fn typed(rows: Rows) -> Text {
   rows.map(row => "{row[3]}/12{signed(row[2])}z{signed(row[1])}y{signed(row[0])}x").join(", ")
 }
 
-fn spelled(rows: Rows) -> Text {
-  notation.operation_text(notation.parse_operation(typed(rows)))
+fn fraction(twelfths: Int) -> Text {
+  reduced = twelfths.floor_mod(12)
+  if reduced == 0 { "0" } else { "{reduced / reduced.gcd(12)}/{12 / reduced.gcd(12)}" }
 }
 
-fn duplicates_and_missing(lattice: Lattice, listed: [Rows]) -> List<Text> {
+fn spelled_vector(vector: Twelfths) -> Text { vector.map(n => fraction(n)).join(",") }
+
+fn spelled_row(row: [Int; 4]) -> Text {
+  var text = ""
+  for i, letter in ["x", "y", "z"] {
+    if row[i] != 0 {
+      text += "{signed(row[i])}{letter}"
+        .replace("+1{letter}", "+{letter}")
+        .replace("-1{letter}", "-{letter}")
+    }
+  }
+
+  if row[3] % 12 != 0 { text += "+{fraction(row[3])}" }
+  text.trim_prefix("+")
+}
+
+fn spelled(rows: Rows) -> Text { rows.map(row => spelled_row(row)).join(",") }
+
+fn missing_sums(vectors: [Twelfths]) -> List<Text> {
+  var lines = List<Text>()
+  for a in vectors {
+    for b in vectors {
+      sum: Twelfths = [a[0] + b[0], a[1] + b[1], a[2] + b[2]]
+      if is_centering(vectors, sum) { continue }
+      lines.push_unique(
+        "missing: centering {spelled_vector(sum)}  # a sum of listed centering vectors"
+      )
+    }
+  }
+
+  lines
+}
+
+// Names each operation whose product with a centering vector is absent, and the first such vector.
+fn turned_vectors(vectors: [Twelfths], listed: [Rows]) -> List<Text> {
+  var lines = List<Text>()
+  for at, rows in listed {
+    for vector in vectors {
+      product = times(rows, shifted(Rotation.same.rows, vector))
+      if listed.any(other => is_alike(vectors, other, product)) { continue }
+      turned: Twelfths = [
+        product[0][3] - rows[0][3],
+        product[1][3] - rows[1][3],
+        product[2][3] - rows[2][3],
+      ]
+      lines.push(
+        "line {at + 1}: turns the centering vector {spelled_vector(vector)}"
+          + " into {spelled_vector(turned)}, which isn't one"
+      )
+      break
+    }
+  }
+
+  lines
+}
+
+fn duplicates_and_missing(vectors: [Twelfths], listed: [Rows]) -> List<Text> {
   var lines = List<Text>()
   positions = List.filled_by(listed.size, at => at)
   for at, rows in listed {
-    group = positions.filter(other => is_alike(lattice, listed[other], rows))
+    group = positions.filter(other => is_alike(vectors, listed[other], rows))
     if group.size > 1 and group[0] == at {
       members = group.map(member => "line {member + 1} ({spelled(listed[member])})")
       lines.push("duplicates: {members.join(" = ")}")
@@ -83,7 +149,7 @@ fn duplicates_and_missing(lattice: Lattice, listed: [Rows]) -> List<Text> {
   for i, second in listed {
     for j, first in listed {
       product = times(second, first)
-      if known.any(rows => is_alike(lattice, rows, product)) { continue }
+      if known.any(rows => is_alike(vectors, rows, product)) { continue }
       known.push(product)
       lines.push("missing: {spelled(product)}  # line {j + 1}, then line {i + 1}")
     }
@@ -93,23 +159,33 @@ fn duplicates_and_missing(lattice: Lattice, listed: [Rows]) -> List<Text> {
 }
 
 // Writes out every operation with every centering vector, and multiplies all of those.
-fn is_closed_with_identity(lattice: Lattice, listed: [Rows]) -> Bool {
-  all = listed.flat_map(rows => lattice.vectors.map(vector => shifted(rows, vector)))
-  all.any(rows => is_alike(:primitive, rows, Rotation.same.rows))
-    and all.all(a => all.all(b => all.any(rows => is_alike(:primitive, rows, times(a, b)))))
+fn is_closed_with_identity(vectors: [Twelfths], listed: [Rows]) -> Bool {
+  all = listed + listed.flat_map(rows => vectors.map(vector => shifted(rows, vector)))
+  all.any(rows => is_alike([], rows, Rotation.same.rows))
+    and all.all(a => all.all(b => all.any(rows => is_alike([], rows, times(a, b)))))
 }
 
-fn compare(lattice: Lattice, listed: [Rows]) {
-  vectors = lattice.vectors.map(v => "centering {v[0]}/12, {v[1]}/12, {v[2]}/12")
-  expected = duplicates_and_missing(lattice, listed)
-  is_group = expected.is_empty() and is_closed_with_identity(lattice, listed)
-  match report.check((listed.map(rows => typed(rows)) + vectors).join("\n")) {
-    :group(operations, _) => expect is_group and operations == listed.size
-    :problems(problems) => {
-      expect not is_group and not problems.is_empty()
-      expect problems.filter(line => not line.contains("turns the centering vector")) == expected
-    }
-  }
+fn expected_report(vectors: [Twelfths], listed: [Rows]) -> Report {
+  sums = missing_sums(vectors)
+  if not sums.is_empty() { return :problems(sums) }
+
+  problems = turned_vectors(vectors, listed) + duplicates_and_missing(vectors, listed)
+  if not problems.is_empty() { return :problems(problems) }
+
+  distinct = Set.of(vectors.map(vector => spelled_vector(vector)))
+  :group(listed.size, distinct.count(vector => vector != "0,0,0"))
+}
+
+fn compare(vectors: [Twelfths], listed: [Rows]) {
+  centering = vectors.map(v => "centering {v[0]}/12, {v[1]}/12, {v[2]}/12")
+  found = report.check((listed.map(rows => typed(rows)) + centering).join("\n"))
+  expect found == expected_report(vectors, listed)
+
+  // The verdict also follows from what a group is, whatever the wording.
+  expect (found is :group(_, _))
+    == (missing_sums(vectors).is_empty()
+      and duplicates_and_missing(vectors, listed).is_empty()
+      and is_closed_with_identity(vectors, listed))
 }
 
 test "any list is reported as the model says" (
@@ -119,7 +195,7 @@ test "any list is reported as the model says" (
 ) {
   set_time_limit(120s)
   compare(
-    lattice,
+    lattice.vectors,
     ([first] + rest).map(((rotation, shift)) => shifted(rotation.rows, shift.twelfths)),
   )
 }
@@ -130,7 +206,17 @@ test "the powers of an operation are reported as the model says" {
   generator = shifted(each(Rotation.all).rows, each(Shift.all).twelfths)
   var powers: List<Rows> = [generator]
   for _ in 0..6 {
-    compare(lattice, powers)
+    compare(lattice.vectors, powers)
     powers.push(times(generator, powers[powers.size - 1]))
   }
+}
+
+test "any centering is reported as the model says" (shifts: List<Shift>, rotation: Rotation) {
+  compare(shifts.map(shift => shift.twelfths), [Rotation.same.rows, rotation.rows])
+}
+
+test "a usual centering with one vector left out is reported as the model says" {
+  var vectors = copy each(Lattice.all).vectors
+  vectors.remove(each(0..vectors.size))
+  compare(vectors, [Rotation.same.rows, each(Rotation.all).rows])
 }
