@@ -63,3 +63,81 @@ test "damaged text is refused, or is read as a symmetry" (position: u8, characte
   operation = parse_operation(text) catch _ { return }
   expect parse_operation(operation_text(operation)) == operation
 }
+
+// A plain reading of one component, as its multiples of x, y and z and its twelfths. It cuts the
+// text at the signs, where the program scans it.
+fn plain_reading(text: Str) -> [Int; 4]? {
+  terms = text.trim()
+    .lower_ascii()
+    .replace("-", "+-")
+    .trim_prefix("+")
+    .split('+')
+    .map(term => copy term.trim())
+  var amounts = [0; 4], slots = Set<Int>()
+  for term in terms {
+    (slot, amount) = try plain_term(term.trim_prefix("-").trim())
+    if slots.has(slot) { return none }
+    slots.add(slot)
+    amounts[slot] = if term.starts_with("-") { -amount } else { amount }
+  }
+
+  amounts
+}
+
+fn plain_term(term: Str) -> (Int, Int)? {
+  for slot, letter in ["x", "y", "z"] {
+    if term.strip_suffix(letter) is some(number) {
+      return (slot, if number.is_empty() { 1 } else { try number.parse_digits(10) })
+    }
+  }
+
+  (above, below) = term.cut('/')
+  twelfths = try (try above.trim().parse_digits(10)).checked_mul(12)
+  denominator = try (below else "1").trim().parse_digits(10)
+  if denominator > 0 and twelfths % denominator == 0 { (3, twelfths / denominator) } else { none }
+}
+
+fn expect_plain_reading(text: Str) {
+  Component { row, twelfths } = parse_component(text) catch _ {
+    expect (text, plain_reading(text)) == (text, none)
+    return
+  }
+
+  expect (text, plain_reading(text)) == (text, [row.x, row.y, row.z, twelfths])
+}
+
+fn expect_plain_readings(start: Str, more: Int) {
+  expect_plain_reading(start)
+  if more == 0 { return }
+  for character in "xY+-/.018 ".chars { expect_plain_readings("{start}{character}", more - 1) }
+}
+
+test "every short component is read exactly, or is refused" {
+  set_time_limit(120s)
+  expect_plain_readings("", 5)
+}
+
+table Sign | text: Str {
+  plus     | "+"
+  minus    | "-"
+  spaced   | " - "
+  absent   | ""
+}
+
+type Piece = axis(Axis) | multiple(u32, Axis) | whole(u64) | fraction(u8, u8) | stray(Char)
+
+test "longer components are read exactly, or are refused" (terms: List<(Sign, Piece)>) {
+  var text = ""
+  for (sign, piece) in terms {
+    text += sign.text
+    text += match piece {
+      :axis(axis) => "{axis.capital}"
+      :multiple(number, axis) => "{number}{axis.letter}"
+      :whole(number) => "{number}"
+      :fraction(above, below) => "{above}/{below}"
+      :stray(character) => "{character}"
+    }
+
+    expect_plain_reading(text)
+  }
+}
