@@ -137,8 +137,6 @@ pub fn find_missing(centering: Centering, listed: [Symmetry]) -> List<Product> {
 
   prove every product in products {
     is_product_of(listed, product) and not is_present(centering, listed, product.operation)
-  } by {
-    prove every other in listed { not are_alike(centering, product.operation, other) }
   }
 
   prove every a in listed {

@@ -40,14 +40,7 @@ pub fn Centering.new(listed: [Translation]) -> Centering {
   var vectors = Set.of(listed)
   vectors.add(no_translation)
   missing_sums = missing_sums_of(vectors)
-  prove every t in missing_sums { is_missing_sum(listed, t) } by {
-    prove every a in vectors { a.plus(no_translation) == a and no_translation.plus(a) == a }
-    prove every a in vectors {
-      every b in vectors {
-        if a.plus(b) == t { listed.has(a) and listed.has(b) }
-      }
-    }
-  }
+  prove every t in missing_sums { is_missing_sum(listed, t) }
 
   prove every a in listed {
     every b in listed { vectors.has(a.plus(b)) or missing_sums.has(a.plus(b)) }
@@ -107,6 +100,7 @@ pub proof fn representatives_match(centering: Centering, a: Translation, b: Tran
   }
 
   if centering.vectors.has(a.minus(b)) {
+    // Each representative differs from the other's translation by a centering vector too.
     differences_add(centering, for_a, a, b)
     differences_add(centering, for_b, b, a)
     prove b.plus(for_a.minus(b)) == for_a and a.plus(for_b.minus(a)) == for_b

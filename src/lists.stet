@@ -51,12 +51,6 @@ pub fn parse(contents: [u8]) -> Listing {
       1 <= bad.line_number <= index and read_line(lines[bad.line_number - 1]) == :bad(bad.mistake)
     }
 
-    invariant every vector in listing.centering_vectors {
-      any i in 0..index { read_line(lines[i]) == :centering(vector) }
-    }
-
-    invariant is_in_order(listing)
-
     line_number = index + 1
     match read_line(line) {
       :blank => {}

@@ -90,7 +90,6 @@ proof fn group_passes(centering: Centering, listed: [Symmetry]) {
   } by {
     spec shift = Operation { ..identity, translation: vector }
     alike_in_turn(centering, shift, identity, listed_like(centering, listed, identity))
-    prove compose(a, shift) == after_shift(a, vector)
   }
 }
 
@@ -125,7 +124,6 @@ proof fn cancels(centering: Centering, a: Symmetry, b: Symmetry, first: Symmetry
   claim are_alike(centering, compose(a, first), compose(b, first)) == are_alike(centering, a, b)
 
   operations.matrices_cancel(a, b, first)
-  alike_by_difference(centering, a, b)
   prove if a.matrix == b.matrix {
     compose(a, first).translation.minus(compose(b, first).translation)
       == a.translation.minus(b.translation)
