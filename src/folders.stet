@@ -23,16 +23,19 @@ pub fn scan(top: Path) -> Contents {
   Contents { lists: lists.map(entry => entry.name), unreadable_folders }
 }
 
+const out_of_memory = "can't be checked: it needs more memory than there is"
+
 // Returns none if there's no longer such a file.
 pub fn check(top: Path, name: Str) -> Report? {
   claim read_and_check.calls.size <= 1
-  claim read_and_check(top, name) returned result or result is some(:problems([_]))
+  claim read_and_check(top, name) returned result
+    or (result is some(:problems([problem])) and problem == out_of_memory)
 
   // A list that isn't a group can lack as many products as the square of its length. If they don't
   // fit in memory, the other files still have to be checked.
   tasks.isolated(() => read_and_check(top, name)) catch stop {
     if stop.reason is not :memory { panic("the check of a list was stopped: {stop}") }
-    :problems(["can't be checked: it needs more memory than there is"])
+    :problems([out_of_memory])
   }
 }
 
@@ -41,7 +44,7 @@ fn read_and_check(top: Path, name: Str) -> Report? {
   claim before io.Folder.open_to_read(opened) { opened == top }
   claim before io.Folder.read(_, path) { path == name }
   claim every io.Folder.read returned contents { result == report.check(contents) }
-  claim if result is some(:group(_, _)) { io.Folder.read returned _ }
+  claim if result is some(found) { io.Folder.read returned _ or unreadable returned found }
 
   // A Folder doesn't wait on a named pipe, or follow a link to a file whose saves we wouldn't see.
   // It isn't kept open, because Linux would then put off reporting that the folder was removed.

@@ -82,6 +82,9 @@ fn watch(top: Path) -> u8 {
 fn stop(message: Str) -> u8 { io.report(2, "symwatch: {system.unquoted_line(message)}") }
 
 fn main() -> u8 {
+  claim every check_once returned code { result == code }
+  claim every check_once failed _ { result == 2 }
+
   options = cli.read<Options>("symwatch") catch e { return cli.report(e) }
   top = options.folder.path()
   (if options.once { check_once(top) } else { watch(top) }) catch e { stop("{e}") }
