@@ -13,6 +13,9 @@
 - **Should one report complete the group?** SPEC.md asks for the products "that would complete the
   group", but also that each is a product of two listed operations. The second wins, so adding the
   named products may bring up more. A list with a shear, such as `x+y,y,z`, never closes.
+- **Must a list with several hard links be followed under each name?** Linux reports a write only
+  under the name that it was made through. So a list that's edited in place through another hard link
+  keeps its old report, against rule 6, until it's saved under its own name.
 
 ## Rules that must always hold
 1. Reducing a translation leaves each component from 0 to 11 twelfths, and moves it by whole cells
