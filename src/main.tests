@@ -146,6 +146,21 @@ test "files and subfolders are followed as they come and go" with scenarios {
   })
 }
 
+test "a list is removed when its folder is moved and a link is left in its place" with scenarios {
+  with_folder(() => {
+    var session = Session()
+    write_file("lists/sub/b.sym", inversion)
+    expect session.output_within(2s) == "sub/b.sym: {inversion_report}"
+
+    as_editor(() => {
+      io.rename("lists/sub", "lists/moved")
+      file_details.make_symlink("moved", "lists/sub")
+    })
+
+    expect session.output_within(2s) == "moved/b.sym: {inversion_report}sub/b.sym: removed\n"
+  })
+}
+
 test "what can't be read is reported, and is checked once it can be" with scenarios {
   with_folder(() => {
     var session = Session()
