@@ -278,6 +278,10 @@ type Action =
   | overwrite
   | hide
   | replace_with_folder
+  | replace_with_link
+  | replace_folder_with_link
+  | replace_folder_with_file
+  | unblock_folder
   | forbid_listing
   | forbid_entering
   | allow
@@ -285,7 +289,7 @@ type Action =
 
 fn act(action: Action, name: Str) {
   path: Path = "lists/sub/{name}"
-  io.make_folders("lists/sub")
+  if action != :unblock_folder { io.make_folders("lists/sub") }
   match action {
     :save_group => io.save(path, inversion)
     :save_mistake => io.save(path, no_identity)
@@ -299,10 +303,7 @@ fn act(action: Action, name: Str) {
     }
     :remove => io.remove(path)
     :move_to_b => io.rename(path, "lists/sub/b.sym")
-    :move_folder => {
-      io.remove_tree("lists/moved")
-      io.rename("lists/sub", "lists/moved")
-    }
+    :move_folder => move_folder()
     :pause => _ = tasks.sleep(50ms)
     :overwrite => {
       file = io.open_to_write(path)
@@ -315,11 +316,29 @@ fn act(action: Action, name: Str) {
       io.remove(path)
       io.make_folders(path)
     }
+    :replace_with_link => {
+      io.remove(path)
+      file_details.make_symlink("../a.sym", path)
+    }
+    :replace_folder_with_link => {
+      move_folder()
+      file_details.make_symlink("moved", "lists/sub")
+    }
+    :replace_folder_with_file => {
+      move_folder()
+      io.save("lists/sub", inversion)
+    }
+    :unblock_folder => io.remove("lists/sub")
     :forbid_listing => file_details.chmod("lists/sub", 0o300)
     :forbid_entering => file_details.chmod("lists/sub", 0o600)
     :allow => file_details.chmod("lists/sub", 0o755)
     :rest => _ = tasks.sleep(2s)
   }
+}
+
+fn move_folder() {
+  io.remove_tree("lists/moved")
+  io.rename("lists/sub", "lists/moved")
 }
 
 fn edit_in_turn(actions: [Action], name: Str) {
