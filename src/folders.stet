@@ -50,10 +50,18 @@ fn read_and_check(top: Path, name: Str) -> Report? {
   // It isn't kept open, because Linux would then put off reporting that the folder was removed.
   contents = io.Folder.open_to_read(top).read(name) catch e {
     if e.reason is :missing | :not_folder | :is_folder { return none }
+
+    // A read also fails this way if a folder above the list has become a link.
+    if e.reason is :link and not is_link(top, name) { return none }
     return unreadable(e.reason)
   }
 
   report.check(contents)
+}
+
+fn is_link(top: Path, name: Str) -> Bool {
+  stat = io.Folder.open_to_read(top).stat(name) catch _ { return false }
+  stat?.kind == :link
 }
 
 pub fn unreadable(reason: FsError) -> Report {
