@@ -267,6 +267,20 @@ test "the watcher stops when its folder is gone" with scenarios {
   })
 }
 
+test "the watcher stops when the folder above its own is replaced" with scenarios {
+  with_folder(() => {
+    write_file("project/lists/a.sym", inversion)
+    process = start_command("project/lists")
+    scenarios.wait(2s)
+    as_editor(() => io.rename("project", "backup"))
+    write_file("project/lists/a.sym", no_identity)
+
+    scenarios.wait(2s)
+    expect process.exit_code() == 2
+    expect process.stderr().ends_with("symwatch: project/lists was removed or moved\n")
+  })
+}
+
 type Action =
   | save_group
   | save_mistake
