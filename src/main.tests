@@ -408,6 +408,73 @@ test "after several editors work at once, the last reports match the files" (
   })
 }
 
+// A change to the way to a list, where `current` is a link to a project's folder.
+type Detour =
+  | replace_folder
+  | replace_project
+  | move_project
+  | repoint_link
+  | remove_link
+  | renew_link
+  | touch_project
+  | save_group
+  | save_mistake
+
+fn link_current_to(project: Path) {
+  file_details.make_symlink(project, "next")
+  io.rename("next", "current")
+}
+
+// Returns whether current/lists is still the same folder.
+fn take_detour(detour: Detour) -> Bool {
+  match detour {
+    :replace_folder => {
+      io.rename("project/lists", "project/old")
+      io.make_folders("project/lists")
+    }
+    :replace_project => {
+      io.rename("project", "old")
+      io.make_folders("project/lists")
+    }
+    :move_project => io.rename("project", "old")
+    :repoint_link => {
+      io.make_folders("other/lists")
+      link_current_to("other")
+    }
+    :remove_link => io.remove("current")
+    :renew_link => link_current_to("project")
+    :touch_project => io.save("project/notes.txt", "")
+    :save_group => io.save("current/lists/a.sym", inversion)
+    :save_mistake => io.save("current/lists/a.sym", no_identity)
+  }
+
+  detour is not :replace_folder | :replace_project | :move_project | :repoint_link | :remove_link
+}
+
+test "the watcher keeps up while its path leads to the same folder, and stops once it doesn't" (
+  detours: List<Detour>,
+) with scenarios {
+  with_folder(() => {
+    write_file("project/lists/a.sym", inversion)
+    as_editor(() => link_current_to("project"))
+    process = start_command("current/lists")
+    scenarios.wait(2s)
+    for detour in detours {
+      var is_same_folder = true
+      as_editor(() => is_same_folder = take_detour(detour))
+      scenarios.wait(2s)
+      if not is_same_folder {
+        expect process.exit_code() == 2
+        expect process.stderr().ends_with("symwatch: current/lists was removed or moved\n")
+        return
+      }
+
+      expect process.exit_code() is none
+      expect standing_reports(process.stdout()) == run_command("--once current/lists").stdout
+    }
+  })
+}
+
 // Holds the watcher before each of its file operations in turn, and saves a list just then. `work`
 // sets the watcher going, and returns it.
 fn save_during(name: Str, work: concurrent fn() -> HostProcess) {
