@@ -47,4 +47,6 @@
   was unreadable.
 - A report that a subfolder can't be read isn't withdrawn. Once it can be, its lists are reported.
 - A reported list that's deleted or moved away is reported as `removed`.
+- The watcher exits with 2 within about a second once its path no longer leads to the same folder, as
+  when a folder above is moved or a link on the way is repointed. It doesn't move to the new one.
 - An empty folder can be watched, but `--once` refuses it.

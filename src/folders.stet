@@ -1,7 +1,9 @@
 // Finds and reads the lists in a folder. A name here is a path below that folder, such as a/b.sym.
+import file_details
 import io
 import system { FsError }
 import tasks
+import unix { Metadata }
 import ./report { Report }
 
 pub data Contents { lists: List<Text>, unreadable_folders: List<(Text, FsError)> }
@@ -21,6 +23,18 @@ pub fn scan(top: Path) -> Contents {
 
   lists = entries.filter(entry => entry.stat.kind != :folder and is_list(entry.name))
   Contents { lists: lists.map(entry => entry.name), unreadable_folders }
+}
+
+pub fn describe_top(top: Path) -> Metadata { file_details.metadata_of(io.Folder.open_to_read(top)) }
+
+// Returns true if `top` no longer leads to the folder that it did.
+pub fn is_gone(top: Path, earlier: Metadata) -> Bool {
+  // After any other failure, such as a folder on the way being closed off, it may still be there.
+  now = describe_top(top) catch e { return e.reason is :missing | :not_folder }
+
+  // A removed folder has no links, but can still be reached as ".".
+  (now.device, now.inode) != (earlier.device, earlier.inode)
+    or (now.links == 0 and earlier.links > 0)
 }
 
 const out_of_memory = "can't be checked: it needs more memory than there is"

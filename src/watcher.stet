@@ -2,16 +2,20 @@
 import file_watch { TreeWatch }
 import system { FsError }
 import tasks
-import unix { Change }
+import unix { Change, Metadata }
 import ./folders
 import ./output
 import ./schedule { Schedule }
 
 pub type FolderGone {}
 
+// How often the watcher looks for the changes that Linux doesn't report.
+const poll_interval = 1s
+
 // `reported` has the files that the user last heard of as being there.
 type Watcher {
   top: Path,
+  top_at_start: Metadata,
   watch: TreeWatch,
   schedule: Schedule,
   reported: Set<Text> = Set(),
@@ -24,15 +28,23 @@ pub fn run(top: Path) {
     scanned == top and file_watch.watch_tree_filtered(top) returned _
   }
 
+  top_at_start = folders.describe_top(top)
   watch = file_watch.watch_tree_filtered(top, [], is_ignored)
-  var watcher = Watcher { top, watch, schedule: Schedule() }
+  var watcher = Watcher { top, top_at_start, watch, schedule: Schedule() }
   watcher.note_all()
   Log.line("symwatch: watching the .sym files in {top.display()}")
 
+  var next_poll = Clock.monotonic() + poll_interval
   while not tasks.is_canceled() {
     for name in watcher.schedule.take_due(Clock.monotonic()) { watcher.recheck(name) }
 
-    time_limit = watcher.schedule.time_to_next(Clock.monotonic())
+    if Clock.monotonic() >= next_poll {
+      watcher.poll()
+      next_poll = Clock.monotonic() + poll_interval
+    }
+
+    now = Clock.monotonic()
+    time_limit = min(watcher.schedule.time_to_next(now), max(next_poll - now, 0s))
     changes =
       tasks.limit_waits(time_limit, () => watcher.watch.next_skipping(is_ignored)) else continue
     for change in changes { watcher.note(change) }
@@ -87,6 +99,12 @@ fn Watcher.note_all(edit self) {
 
   now = Clock.monotonic()
   for name in contents.lists + @reported.keys() { @schedule.note(name, :events_lost, now) }
+}
+
+// The watch stays on its folder when one above is moved, or a link on the way is repointed. It also
+// hears nothing of the folder's removal while some process is in it.
+fn Watcher.poll(self) {
+  if folders.is_gone(@top, @top_at_start) { fail FolderGone {} }
 }
 
 fn Watcher.recheck(edit self, name: Str) {
