@@ -253,6 +253,23 @@ test "a folder that couldn't be read at the start is checked once it can be" wit
   })
 }
 
+test "a list is checked again once the way to the watched folder is open again" with scenarios {
+  with_folder(() => {
+    write_file("project/lists/a.sym", inversion)
+    var session = Session { process: start_command("project/lists") }
+    expect session.output_within(2s) == "a.sym: {inversion_report}"
+
+    as_editor(() => {
+      io.save("project/lists/a.sym", no_identity)
+      file_details.chmod("project", 0)
+    })
+
+    expect session.output_within(2s) == "a.sym: {denied}"
+    set_mode("project", 0o755)
+    expect session.output_within(2s) == "a.sym: {no_identity_report}"
+  })
+}
+
 test "the watcher stops when its folder is gone" with scenarios {
   with_folder(() => {
     process = Session().process

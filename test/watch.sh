@@ -37,6 +37,15 @@ mkfifo lists/pipe.sym
 expect_last 'pipe.sym: 1 problem' \
   "  can't be read: it's a pipe, a socket or a device that can't be used here"
 
+# Linux reports a write only under the name that it was made through.
+printf 'x,y,z\n' > shared
+ln shared lists/shared.sym
+expect_last 'shared.sym: closed group (1 operation, 0 centering vectors)'
+printf -- '-y,x,z\n' >> shared
+expect_last 'shared.sym: 1 problem' '  missing: -x,-y,z  # line 2, then line 2'
+rm lists/shared.sym
+expect_last 'shared.sym: removed'
+
 mkdir -p lists/new/deep
 printf 'x,y,z\n' > lists/new/deep/b.sym
 expect_last 'new/deep/b.sym: closed group (1 operation, 0 centering vectors)'
