@@ -436,6 +436,8 @@ type Detour =
   | touch_project
   | save_group
   | save_mistake
+  | save_in_subfolder
+  | remove_list
 
 fn link_current_to(project: Path) {
   file_details.make_symlink(project, "next")
@@ -463,22 +465,35 @@ fn take_detour(detour: Detour) -> Bool {
     :touch_project => io.save("project/notes.txt", "")
     :save_group => io.save("current/lists/a.sym", inversion)
     :save_mistake => io.save("current/lists/a.sym", no_identity)
+    :save_in_subfolder => {
+      io.make_folders("current/lists/sub")
+      io.save("current/lists/sub/b.sym", inversion)
+    }
+    :remove_list => io.remove("current/lists/a.sym")
   }
 
   detour is not :replace_folder | :replace_project | :move_project | :repoint_link | :remove_link
 }
 
 test "the watcher keeps up while its path leads to the same folder, and stops once it doesn't" (
-  detours: List<Detour>,
+  detours: List<(Detour, Bool)>,
 ) with scenarios {
   with_folder(() => {
     write_file("project/lists/a.sym", inversion)
     as_editor(() => link_current_to("project"))
     process = start_command("current/lists")
     scenarios.wait(2s)
-    for detour in detours {
+    for (detour, closes_project) in detours {
       var is_same_folder = true
-      as_editor(() => is_same_folder = take_detour(detour))
+      as_editor(() => {
+        is_same_folder = take_detour(detour)
+        if is_same_folder and closes_project {
+          file_details.chmod("project", 0)
+          _ = tasks.sleep(2s)
+          file_details.chmod("project", 0o755)
+        }
+      })
+
       scenarios.wait(2s)
       if not is_same_folder {
         expect process.exit_code() == 2
