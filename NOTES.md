@@ -13,9 +13,6 @@
 - **Should one report complete the group?** SPEC.md asks for the products "that would complete the
   group", but also that each is a product of two listed operations. The second wins, so adding the
   named products may bring up more. A list with a shear, such as `x+y,y,z`, never closes.
-- **Must a list with several hard links be followed under each name?** Linux reports a write only
-  under the name that it was made through. So a list that's edited in place through another hard link
-  keeps its old report, against rule 6, until it's saved under its own name.
 
 ## Rules that must always hold
 1. Reducing a translation leaves each component from 0 to 11 twelfths, and moves it by whole cells
@@ -42,9 +39,10 @@
 - Symbolic links inside the folder aren't followed. One that's named like a list is reported as
   unreadable, as is a pipe, and so is a file or a subfolder that the user may not read.
 - A file is checked 50 ms after it's saved. One that's still open is checked 1 s after its last write.
-- Every save or change of mode prints a report, even if it's the same as the last one. A change to a
-  folder's mode or times prints one for each list below it, or for every list if a folder below it
-  was unreadable.
+  A change that Linux doesn't report, as through another hard link, is found within about a second.
+- Every save, and every change to a list's mode or hard links, prints a report, even if it's the same
+  as the last one. A change to a folder's mode or times prints one for each list below it, or for
+  every list if a folder below it was unreadable.
 - A report that a subfolder can't be read isn't withdrawn. Once it can be, its lists are reported.
 - A reported list that's deleted or moved away is reported as `removed`.
 - The watcher exits with 2 within about a second once its path no longer leads to the same folder, as

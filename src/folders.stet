@@ -1,7 +1,7 @@
 // Finds and reads the lists in a folder. A name here is a path below that folder, such as a/b.sym.
 import file_details
 import io
-import system { FsError }
+import system { FileTime, FsError }
 import tasks
 import unix { Metadata }
 import ./report { Report }
@@ -35,6 +35,19 @@ pub fn is_gone(top: Path, earlier: Metadata) -> Bool {
   // A removed folder has no links, but can still be reached as ".".
   (now.device, now.inode) != (earlier.device, earlier.inode)
     or (now.links == 0 and earlier.links > 0)
+}
+
+// A list has to be checked again if this has changed. Unlike the time of a file's last write,
+// `changed` also follows its mode, and can't be put back.
+pub type Stamp = file(device: Int, inode: Int, size: Int, changed: FileTime) | out_of_reach(FsError)
+
+pub fn stamp(top: Path, name: Str) -> Stamp {
+  found = file_details.metadata_in(io.Folder.open_to_read(top), name) catch e {
+    return :out_of_reach(e.reason)
+  }
+
+  file = found else return :out_of_reach(:missing)
+  :file(file.device, file.inode, file.size, file.changed)
 }
 
 const out_of_memory = "can't be checked: it needs more memory than there is"

@@ -3,7 +3,7 @@ import file_watch { TreeWatch }
 import system { FsError }
 import tasks
 import unix { Change, Metadata }
-import ./folders
+import ./folders { Stamp }
 import ./output
 import ./schedule { Schedule }
 
@@ -12,13 +12,13 @@ pub type FolderGone {}
 // How often the watcher looks for the changes that Linux doesn't report.
 const poll_interval = 1s
 
-// `reported` has the files that the user last heard of as being there.
+// `reported` has the files that the user last heard of as being there, as they were then.
 type Watcher {
   top: Path,
   top_at_start: Metadata,
   watch: TreeWatch,
   schedule: Schedule,
-  reported: Set<Text> = Set(),
+  reported: Map<Text, Stamp> = Map(),
   unreadable_folders: Set<Text> = Set(),
 }
 
@@ -67,7 +67,7 @@ fn Watcher.note(edit self, change: Change) {
     // One change stands for all that was in a folder, and a folder's mode decides whether that can
     // be read.
     :removed | :moved_away | :metadata_changed if change.is_folder => {
-      for list in @reported {
+      for list, _ in @reported {
         if is_below(list, name) { @schedule.note(list, change.kind, now) }
       }
 
@@ -101,17 +101,30 @@ fn Watcher.note_all(edit self) {
   for name in contents.lists + @reported.keys() { @schedule.note(name, :events_lost, now) }
 }
 
-// The watch stays on its folder when one above is moved, or a link on the way is repointed. It also
-// hears nothing of the folder's removal while some process is in it.
-fn Watcher.poll(self) {
+fn Watcher.poll(edit self) {
+  // The watch stays on its folder when one above is moved, or a link on the way is repointed. It
+  // also hears nothing of the folder's removal while some process is in it.
   if folders.is_gone(@top, @top_at_start) { fail FolderGone {} }
+
+  // Nor does it hear of a write through another hard link, or of the mode of a folder above its
+  // own.
+  for name, stamp in @reported {
+    if folders.stamp(@top, name) != stamp {
+      @schedule.note(name, :metadata_changed, Clock.monotonic())
+    }
+  }
 }
 
 fn Watcher.recheck(edit self, name: Str) {
+  // The stamp is taken first, so that a change during the check makes it out of date.
+  claim before folders.check(top, checked) { folders.stamp(top, checked) returned _ }
+  claim folders.stamp.calls.size <= 1
+
+  stamp = folders.stamp(@top, name)
   if folders.check(@top, name) is some(result) {
-    @reported.add(name)
+    @reported[name] = stamp
     output.show(name, result)
-  } else if @reported.swap_remove(name) {
+  } else if @reported.swap_remove(name) is not none {
     output.show_removed(name)
   }
 }

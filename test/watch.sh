@@ -31,7 +31,8 @@ sed -i 's/-y,x,z/-x,-y,z/' lists/a.sym
 expect_last 'a.sym: closed group (2 operations, 0 centering vectors)'
 
 # A hard link and a pipe are never closed after a write.
-ln lists/a.sym lists/linked.sym
+cp lists/a.sym copy
+ln copy lists/linked.sym
 expect_last 'linked.sym: closed group (2 operations, 0 centering vectors)'
 mkfifo lists/pipe.sym
 expect_last 'pipe.sym: 1 problem' \
@@ -57,9 +58,19 @@ kill -STOP $watcher
 for _ in $(seq 10000); do : > lists/noise1; : > lists/noise2; done
 printf 'x,y,z\n' > lists/a.sym
 rm lists/linked.sym lists/pipe.sym
+printf 'x,y,z\n' > lists/z.sym
+seen=$(wc -l < out)
 kill -CONT $watcher
-expect_last 'a.sym: closed group (1 operation, 0 centering vectors)' \
-  'linked.sym: removed' 'pipe.sym: removed'
+
+# Only a new look at the folder finds z.sym. The poll may find a.sym first, which is then reported twice.
+expect_last 'z.sym: closed group (1 operation, 0 centering vectors)'
+tail -n +$((seen + 1)) out | sort -u > after
+diff - after <<'END'
+a.sym: closed group (1 operation, 0 centering vectors)
+linked.sym: removed
+pipe.sym: removed
+z.sym: closed group (1 operation, 0 centering vectors)
+END
 
 rm -r lists
 code=0
