@@ -47,4 +47,6 @@
 - A reported list that's deleted or moved away is reported as `removed`.
 - The watcher exits with 2 within about a second once its path no longer leads to the same folder, as
   when a folder above is moved or a link on the way is repointed. It doesn't move to the new one.
+- It also exits with 2 if it's denied the watched folder itself when it has to renew or extend the
+  watch. Until then, lists that it can't reach are reported as unreadable.
 - An empty folder can be watched, but `--once` refuses it.

@@ -270,6 +270,21 @@ test "a list is checked again once the way to the watched folder is open again" 
   })
 }
 
+test "the watcher stops if it can't reach its folder to watch a new one below it" with scenarios {
+  with_folder(() => {
+    write_file("project/lists/a.sym", inversion)
+    process = start_command("project/lists")
+    scenarios.wait(2s)
+    process.signal(:stop)
+    as_editor(() => io.make_folders("project/lists/sub"))
+    set_mode(each("project", "project/lists"), 0)
+    process.signal(:cont)
+
+    expect process.wait_for_exit(2s) == 2
+    expect process.stderr().ends_with("symwatch: \"project/lists\": access is denied\n")
+  })
+}
+
 test "the watcher stops when its folder is gone" with scenarios {
   with_folder(() => {
     process = Session().process
