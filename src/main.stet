@@ -82,6 +82,9 @@ fn watch(top: Path) -> u8 {
 fn stop(message: Str) -> u8 { io.report(2, "symwatch: {system.unquoted_line(message)}") }
 
 fn main() -> u8 {
+  // With --once, the check is run, and it decides the exit code.
+  claim cli.read<Options> called
+  claim after cli.read<Options> returned given { not given.once or check_once called }
   claim every check_once returned code { result == code }
   claim every check_once failed _ { result == 2 }
 
