@@ -13,6 +13,17 @@
 - **Should one report complete the group?** SPEC.md asks for the products "that would complete the
   group", but also that each is a product of two listed operations. The second wins, so adding the
   named products may bring up more. A list with a shear, such as `x+y,y,z`, never closes.
+- **Should the whole folder be searched again every so often?** Linux doesn't report what another
+  machine does on a network share, or a new mount. Lists that were reported are polled, but one that
+  arrives in those ways isn't found, against rule 6. A search would, but it would keep reading every
+  subfolder, including large ones with no lists.
+- **Should a link to a subfolder be reported?** It's passed over in silence, so `--once` can exit with
+  0 though a list behind it is wrong. Calling it a problem would fail any folder with a link to data.
+- **Should a report that a subfolder can't be read be withdrawn?** It isn't, even if the subfolder is
+  opened or deleted. Its lists are reported once they can be read.
+- **Should a list's length be limited?** It isn't, so other files wait for a very long one, and a
+  report of millions of problems can take more memory than the limit allows a check. No space group
+  has more than 192 operations, but a limit would refuse a large supercell's list.
 
 ## Rules that must always hold
 1. Reducing a translation leaves each component from 0 to 11 twelfths, and moves it by whole cells
@@ -43,8 +54,8 @@
 - Every save, and every change to a list's mode or hard links, prints a report, even if it's the same
   as the last one. A change to a folder's mode or times prints one for each list below it, or for
   every list if a folder below it was unreadable.
-- A report that a subfolder can't be read isn't withdrawn. Once it can be, its lists are reported.
-- A reported list that's deleted or moved away is reported as `removed`.
+- A reported list that's deleted or moved away is reported as `removed`, even if a link takes its
+  folder's place.
 - The watcher exits with 2 within about a second once its path no longer leads to the same folder, as
   when a folder above is moved or a link on the way is repointed. It doesn't move to the new one.
 - It also exits with 2 if it's denied the watched folder itself when it has to renew or extend the
