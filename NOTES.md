@@ -1,29 +1,7 @@
 # Notes
 
 ## Open questions
-- **What does a file look like?** SPEC.md gives no format. A list is a `.sym` file of `x,y,z`
-  triplets, the notation of the International Tables and of CIF, with `centering` lines.
-- **Is a sum of centering vectors a centering vector, if it isn't listed?** Either answer could hide
-  a typing mistake. So the report names the sums that aren't listed, and the operations aren't
-  compared until they are.
-- **What of lists that lack no product, and still aren't groups?** SPEC.md says that a file with no
-  duplicates and no missing products is closed and has the identity. That's false of an empty list,
-  of `x,y,0` alone, and of a rotation that doesn't map the centering onto itself. Each of those is
-  reported as a mistake of its own, and is never called a group.
-- **Should one report complete the group?** SPEC.md asks for the products "that would complete the
-  group", but also that each is a product of two listed operations. The second wins, so adding the
-  named products may bring up more. A list with a shear, such as `x+y,y,z`, never closes.
-- **Should the whole folder be searched again every so often?** Linux doesn't report what another
-  machine does on a network share, or a new mount. Lists that were reported are polled, but one that
-  arrives in those ways isn't found, against rule 6. A search would, but it would keep reading every
-  subfolder, including large ones with no lists.
-- **Should a link to a subfolder be reported?** It's passed over in silence, so `--once` can exit with
-  0 though a list behind it is wrong. Calling it a problem would fail any folder with a link to data.
-- **Should a report that a subfolder can't be read be withdrawn?** It isn't, even if the subfolder is
-  opened or deleted. Its lists are reported once they can be read.
-- **Should a list's length be limited?** It isn't, so other files wait for a very long one, and a
-  report of millions of problems can take more memory than the limit allows a check. No space group
-  has more than 192 operations, but a limit would refuse a large supercell's list.
+None. The eight that the owner has settled are at the end.
 
 ## Rules that must always hold
 1. Reducing a translation leaves each component from 0 to 11 twelfths, and moves it by whole cells
@@ -32,14 +10,25 @@
    translations differ by a centering vector, modulo whole cells.
 3. If I'm told that my list is a group, it's closed under composition and contains the identity.
 4. Each product that I'm told to add is the composition of two of my operations, and I don't have it
-   already, up to centering. None is left out, and none is named twice.
+   already, up to centering. None is named twice. None is left out, unless I'm told that lines can't
+   be in a group, and then none is named.
 5. A line that can't be read exactly is pointed out. It's never skipped, rounded or guessed at.
 6. Soon after I stop editing, the last report on a file is about what's in it now, and no mistake in
    a file stops the watcher.
 7. My files are never changed.
+8. If I make any one fix that I'm offered, my list is reported as a closed group, and no fix of the
+   three kinds (change, add and delete) is left out.
+9. I'm told that lines can't be in a group only if that's so, and I'm never told to add an operation
+   that can't be in one.
 
 ## Other rules
 - A file with lines that can't be read gets a report of all those lines, and no other checks.
+- Lines that can't be in a group are reported even while centering sums are missing, before the sums.
+- A fix never has a coefficient that's too large to be read back.
+- A change may turn an operation into a centering line, or the reverse. So where there's an `add`, a
+  line with `0,0,0` or a repeated centering vector can always be changed to the same thing.
+- An operation keeps none of a centering line's components, so in place of one it's written with its
+  smallest translation.
 - A file whose check runs out of memory is reported as such, with none of its findings, and the other
   files are still checked. The limit is the machine's or the container's memory, or `STET_MEMORY`.
 - Decimals are refused, even exact ones. So is a component that repeats a term, such as `x-x`.
@@ -61,3 +50,21 @@
 - It also exits with 2 if it's denied the watched folder itself when it has to renew or extend the
   watch. Until then, lists that it can't reach are reported as unreadable.
 - An empty folder can be watched, but `--once` refuses it.
+
+### Settled by the owner
+- **Format.** A list is a `.sym` file of `x,y,z` triplets, as in the International Tables and CIF,
+  with `centering` lines.
+- **Sums of centering vectors.** One that isn't listed is named as missing, and duplicates and
+  products aren't looked for until it is.
+- **Lists that lack no product, and still aren't groups.** An empty list, `x,y,0` and a rotation that
+  doesn't suit the centering are each a mistake of their own, and are never called a group.
+- **One report needn't complete the group.** Only products of two listed operations are named, so
+  adding them may bring up more. A shear, such as `x+y,y,z`, is reported as unable to be in any group.
+- **The whole folder isn't searched again every so often.** A list that arrives by a mount or from
+  another machine may not be found until the watcher is restarted. That's an accepted limit on rule 6.
+- **A link to a subfolder is passed over in silence,** so `--once` can exit with 0 though a list
+  behind it is wrong. That's an accepted limit.
+- **A report that a subfolder can't be read isn't withdrawn,** even if the subfolder is opened or
+  deleted. Its lists are reported once they can be read.
+- **A list's length isn't limited.** Other files wait for a very long one, and a report of millions of
+  problems can take more memory than the limit allows a check.
