@@ -89,6 +89,19 @@ pub fn check(centering: Centering, listed: [Symmetry]) -> Findings {
   findings
 }
 
+// For a list that adding products could never complete.
+pub fn check_without_products(centering: Centering, listed: [Symmetry]) -> Findings {
+  claim result.duplicates == closure.find_duplicates(centering, listed)
+  claim result.missing.is_empty()
+  claim result.misfits == find_misfits(centering, listed)
+
+  Findings {
+    duplicates: closure.find_duplicates(centering, listed),
+    missing: [],
+    misfits: find_misfits(centering, listed),
+  }
+}
+
 // Products of listed operations don't show whether the rotations suit the centering. A threefold
 // axis along the cell's diagonal closes by itself, but not in a C-centered cell.
 fn find_misfits(centering: Centering, listed: [Symmetry]) -> List<Misfit> {

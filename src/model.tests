@@ -14,6 +14,7 @@ table Rotation | rows: Rows {
   fourfold     | [[0, -1, 0, 0], [1, 0, 0, 0], [0, 0, 1, 0]]
   threefold    | [[0, -1, 0, 0], [1, -1, 0, 0], [0, 0, 1, 0]]
   diagonal     | [[0, 0, 1, 0], [1, 0, 0, 0], [0, 1, 0, 0]]
+  shear        | [[1, 1, 0, 0], [0, 1, 0, 0], [0, 0, 1, 0]]
 }
 
 table Shift   | twelfths: Twelfths {
@@ -134,6 +135,41 @@ fn turned_vectors(vectors: [Twelfths], listed: [Rows]) -> List<Text> {
   lines
 }
 
+// A matrix that comes back to x,y,z does so within six repeats, and its translation within twelve
+// of those. One that has grown large by then is on its way to overflowing instead.
+fn ever_gives_identity(rows: Rows) -> Bool {
+  var power = rows
+  for _ in 0..72 {
+    if is_alike([], power, Rotation.same.rows) { return true }
+    if power.any(row => row[..3].any(n => n.abs() > 10_000)) { return false }
+    power = times(rows, power)
+  }
+
+  false
+}
+
+fn endless_lines(listed: [Rows]) -> List<Text> {
+  var lines = List<Text>()
+  for at, rows in listed {
+    if not ever_gives_identity(rows) {
+      lines.push("line {at + 1}: can't be in any group, since repeating it never gives x,y,z")
+    }
+  }
+
+  for i, a in listed {
+    for j, b in listed {
+      if lines.is_empty() and i < j and not ever_gives_identity(times(b, a)) {
+        lines.push(
+          "lines {i + 1} and {j + 1}: can't be in one group,"
+            + " since repeating their product never gives x,y,z"
+        )
+      }
+    }
+  }
+
+  lines
+}
+
 fn duplicates_and_missing(vectors: [Twelfths], listed: [Rows]) -> List<Text> {
   var lines = List<Text>()
   positions = List.filled_by(listed.size, at => at)
@@ -166,10 +202,14 @@ fn is_closed_with_identity(vectors: [Twelfths], listed: [Rows]) -> Bool {
 }
 
 fn expected_report(vectors: [Twelfths], listed: [Rows]) -> Report {
+  endless = endless_lines(listed)
   sums = missing_sums(vectors)
-  if not sums.is_empty() { return :problems(sums) }
+  if not sums.is_empty() { return :problems(endless + sums) }
 
-  problems = turned_vectors(vectors, listed) + duplicates_and_missing(vectors, listed)
+  problems = endless
+    + turned_vectors(vectors, listed)
+    + duplicates_and_missing(vectors, listed)
+      .filter(line => endless.is_empty() or not line.starts_with("missing"))
   if not problems.is_empty() { return :problems(problems) }
 
   distinct = Set.of(vectors.map(vector => spelled_vector(vector)))

@@ -5,6 +5,7 @@ import ./lattice { Centering }
 import ./lists { BadLine, Entry, Listing }
 import ./notation { operation_text, vector_text }
 import ./operations
+import ./orders { Endless }
 import ./translations { Translation }
 
 pub type Report = group(operations: Int, centering_vectors: Int) | problems(List<Text>)
@@ -14,6 +15,8 @@ const no_operations = "no operations are listed, not even x,y,z"
 pub fn check(contents: [u8]) -> Report {
   spec listing = lists.parse(contents)
   spec listed = listing.entries.map(entry => entry.operation)
+  spec endless_lines =
+    orders.find_endless(listed).map(found => describe_endless(listing.entries, found))
 
   // A file is called a group exactly when all of it was read, and it is one.
   claim (result is :group(_, _))
@@ -39,7 +42,7 @@ pub fn check(contents: [u8]) -> Report {
   claim if result is :problems(problems)
       and listing.bad_lines.is_empty()
       and Centering(listing.centering_vectors) fails incomplete {
-    problems == incomplete.missing_sums.keys().map(sum => describe_missing_sum(sum))
+    problems == endless_lines + incomplete.missing_sums.keys().map(sum => describe_missing_sum(sum))
   }
 
   claim if result is :problems(problems)
@@ -48,9 +51,15 @@ pub fn check(contents: [u8]) -> Report {
     if listed.is_empty() {
       problems == [no_operations]
     } else {
-      findings = groups.check(centering, listed)
+      findings = if endless_lines.is_empty() {
+        groups.check(centering, listed)
+      } else {
+        groups.check_without_products(centering, listed)
+      }
+
       problems
-        == findings.misfits.map(misfit => describe_misfit(listing.entries, misfit))
+        == endless_lines
+          + findings.misfits.map(misfit => describe_misfit(listing.entries, misfit))
           + findings.duplicates.map(group => describe_duplicates(listing.entries, group))
           + findings.missing.map(product => describe_missing(listing.entries, product))
     }
@@ -64,22 +73,44 @@ pub fn check(contents: [u8]) -> Report {
     return :problems(bad_lines.map(bad => describe_bad_line(bad)))
   }
 
+  symmetries = entries.map(entry => entry.operation)
+  endless = orders.find_endless(symmetries)
+  var problems = endless.map(found => describe_endless(entries, found))
   centering = Centering(centering_vectors) catch incomplete {
-    return :problems(incomplete.missing_sums.keys().map(sum => describe_missing_sum(sum)))
+    problems.append(incomplete.missing_sums.keys().map(sum => describe_missing_sum(sum)))
+    return :problems(problems)
   }
 
   if entries.is_empty() { return :problems([no_operations]) }
 
-  findings = groups.check(centering, entries.map(entry => entry.operation))
-  if findings.is_group() { return :group(entries.size, centering.vectors.size - 1) }
+  findings = if endless.is_empty() {
+    groups.check(centering, symmetries)
+  } else {
+    groups.check_without_products(centering, symmetries)
+  }
 
-  var problems = findings.misfits.map(misfit => describe_misfit(entries, misfit))
+  if endless.is_empty() and findings.is_group() {
+    return :group(entries.size, centering.vectors.size - 1)
+  }
+
+  problems.append(findings.misfits.map(misfit => describe_misfit(entries, misfit)))
   problems.append(findings.duplicates.map(group => describe_duplicates(entries, group)))
   problems.append(findings.missing.map(product => describe_missing(entries, product)))
   :problems(problems)
 }
 
 fn describe_bad_line(bad: BadLine) -> Text { "line {bad.line_number}: {bad.mistake.message}" }
+
+fn describe_endless(entries: [Entry], endless: Endless) -> Text {
+  proved require orders.is_within(endless, entries.size)
+
+  match endless {
+    :single(at) => "line {entries[at].line_number}: can't be in any group,"
+      + " since repeating it never gives x,y,z"
+    :pair(i, j) => "lines {entries[i].line_number} and {entries[j].line_number}: can't be in one"
+      + " group, since repeating their product never gives x,y,z"
+  }
+}
 
 fn describe_missing_sum(sum: Translation) -> Text {
   "missing: centering {vector_text(sum)}  # a sum of listed centering vectors"

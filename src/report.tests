@@ -48,6 +48,31 @@ test "a list with bad lines isn't checked further" {
   ]
 }
 
+const never_repeats = "can't be in any group, since repeating it never gives x,y,z"
+
+test "lines that can't be in a group come first, and no product is named with them" {
+  expect problems_in("x,y,z\nx+1000000y,y+1000000z,z\nx+y,y,z\nx,y,z+1") == [
+    "line 2: {never_repeats}",
+    "line 3: {never_repeats}",
+    "duplicates: line 1 (x,y,z) = line 4 (x,y,z)",
+  ]
+
+  expect problems_in("x,y,z\n-x,-y,z\n-y,x,z\n-y,x-y,z\nx-y,x,z")
+    == ["lines 3 and 4: can't be in one group, since repeating their product never gives x,y,z"]
+  expect check("x,y,z\n-x+1000000y,y,z") == :group(2, 0)
+}
+
+test "they don't hide a problem with the centering" {
+  expect problems_in("centering 1/3,0,0\nx+y,y,z") == [
+    "line 2: {never_repeats}",
+    "missing: centering 2/3,0,0  # a sum of listed centering vectors",
+  ]
+  expect problems_in("centering 1/2,1/2,0\nx+y,y,z") == [
+    "line 2: {never_repeats}",
+    "line 2: turns the centering vector 1/2,1/2,0 into 0,1/2,0, which isn't one",
+  ]
+}
+
 // Pastes in whatever is named as missing, until nothing is.
 fn completed(generators: [Str]) -> Report {
   var contents = generators.join("\n")

@@ -4,8 +4,9 @@ set -eu
 
 mkdir lists
 
-# This list lacks nearly all of its million products.
-for i in $(seq 1000); do echo "x+${i}y,y+${i}z,z"; done > lists/a.sym
+# This list lacks nearly all of its million products. It has threefold axes, since no products are
+# named for a list with shears.
+for i in $(seq 1000); do echo "-y+${i}z,x-y,z"; done > lists/a.sym
 truncate -s 256M lists/b.sym
 printf 'x,y,z\n' > lists/c.sym
 
