@@ -89,6 +89,52 @@ pub fn check(centering: Centering, listed: [Symmetry]) -> Findings {
   findings
 }
 
+// One reason why a list isn't a group.
+pub type Flaw = duplicates(Size, Size) | missing(Product) | misfit(Size)
+
+// Returns none for a group. This is far quicker than `check`, as it doesn't multiply every pair.
+pub fn find_flaw(centering: Centering, listed: [Symmetry]) -> Flaw? {
+  require listed.size > 0
+  claim (result is none) == (has_no_duplicates(centering, listed) and is_closed(centering, listed))
+  claim if result is none { is_present(centering, listed, identity) }
+
+  var positions = Map<Operation, Size>()
+  for at, operation in listed {
+    class = class_of(centering, operation)
+    if positions.get(class) is some(earlier) { return :duplicates(earlier, at) }
+    positions[class] = at
+  }
+
+  if find_one_missing(centering, listed, positions) is some(product) { return :missing(product) }
+  if find_misfits(centering, listed).first() is some(misfit) { return :misfit(misfit.at) }
+  none
+}
+
+// If multiplying by `a` never leads out of the list, and nor does multiplying by `b`, then nor does
+// multiplying by their product. So each operation that's tried about doubles the number that
+// needn't be. That takes for granted that the operations suit the centering.
+fn find_one_missing(
+  centering: Centering,
+  listed: [Symmetry],
+  positions: Map<Operation, Size>,
+) -> Product? {
+  proved require every _, at in positions { at < listed.size }
+
+  var is_cleared = List.filled(listed.size, false)
+  for first in 0..listed.size {
+    if is_cleared[first] { continue }
+    is_cleared[first] = true
+    for second in 0..listed.size {
+      operation = compose(listed[second], listed[first])
+      at = positions.get(class_of(centering, operation))
+        else return Product { operation, second, first }
+      if is_cleared[second] { is_cleared[at] = true }
+    }
+  }
+
+  none
+}
+
 // For a list that adding products could never complete.
 pub fn check_without_products(centering: Centering, listed: [Symmetry]) -> Findings {
   claim result.duplicates == closure.find_duplicates(centering, listed)
@@ -124,8 +170,12 @@ fn find_misfits(centering: Centering, listed: [Symmetry]) -> List<Misfit> {
     invariant misfits.is_empty()
       == every i in 0..at { fits_centering(centering, listed, listed[i]) }
 
-    stray = centering.vectors.keys()
-      .first_where(vector => not present.has(class_of(centering, after_shift(operation, vector))))
+    // The first test only saves time, since finding a class is slow if there are many vectors.
+    stray = centering.vectors.keys().first_where(vector => {
+      not centering.vectors.has(rotate(operation.matrix, vector))
+        and not present.has(class_of(centering, after_shift(operation, vector)))
+    })
+
     if stray is some(vector) {
       prove not centering.vectors.has(rotate(operation.matrix, vector)) by {
         alike_by_difference(centering, after_shift(operation, vector), operation)

@@ -1,8 +1,11 @@
 import ./helpers { centering_of, operations_of }
-import ./notation { parse_vector }
+import ./notation { parse_operation, parse_vector }
 
 fn is_group(text: Str, vectors: [Str] = []) -> Bool {
-  check(centering_of(vectors), operations_of(text)).is_group()
+  (centering, listed) = (centering_of(vectors), operations_of(text))
+  verdict = check(centering, listed).is_group()
+  expect verdict == (find_flaw(centering, listed) is none)
+  verdict
 }
 
 test "a group has no duplicates and lacks no product" {
@@ -28,4 +31,21 @@ test "rotations that don't suit the centering aren't a group, though no product 
 
 test "they are one if the rest of the centering is listed as operations" {
   expect is_group("x,y,z z,x,y y,z,x x,y+1/2,z+1/2 z,x+1/2,y+1/2 y,z+1/2,x+1/2", ["1/2,1/2,0"])
+}
+
+test "a flaw says which operations it's about" {
+  primitive = centering_of([])
+  expect find_flaw(primitive, operations_of("x,y,z -x,y,z x+1,y,z")) == :duplicates(0, 2)
+  expect find_flaw(primitive, operations_of("x,y,z -x,y,z x,-y,z"))
+    == :missing(Product { operation: parse_operation("-x,-y,z"), second: 2, first: 1 })
+  expect find_flaw(centering_of(["1/2,1/2,0"]), operations_of("x,y,z x,z,y")) == :misfit(1)
+}
+
+test "the quick search agrees with the full check on every part of a group" {
+  group = "x,y,z -x,-y,z -y,x,z y,-x,z -x,y,z x,-y,z y,x,z -y,-x,z".words().list()
+  vectors = each(List<Str>(), ["1/2,0,0"], ["1/2,1/2,0"])
+  for chosen in 1..256 {
+    members = List.filled_by(8, at => at).filter(at => (chosen >> at) & 1 == 1)
+    _ = is_group(members.map(at => group[at]).join(" "), vectors)
+  }
 }

@@ -37,8 +37,9 @@ pub fn Centering.new(listed: [Translation]) -> Centering {
     every t: Translation { incomplete.missing_sums.has(t) == is_missing_sum(listed, t) }
   }
 
-  var vectors = Set.of(listed)
-  vectors.add(no_translation)
+  vectors = with_zero(listed)
+  if find_open_pair(listed) is none { return Centering { vectors } }
+
   missing_sums = missing_sums_of(vectors)
   prove every t in missing_sums { is_missing_sum(listed, t) }
 
@@ -46,8 +47,39 @@ pub fn Centering.new(listed: [Translation]) -> Centering {
     every b in listed { vectors.has(a.plus(b)) or missing_sums.has(a.plus(b)) }
   }
 
-  if not missing_sums.is_empty() { fail IncompleteCentering { missing_sums } }
-  Centering { vectors }
+  fail IncompleteCentering { missing_sums }
+}
+
+fn with_zero(listed: [Translation]) -> Set<Translation> {
+  claim every t: Translation { result.has(t) == (t == no_translation or listed.has(t)) }
+
+  var vectors = Set.of(listed)
+  vectors.add(no_translation)
+  vectors
+}
+
+// Returns two listed vectors whose sum is missing, if there are any, without adding every pair.
+pub fn find_open_pair(listed: [Translation]) -> (Translation, Translation)? {
+  claim if result is some((a, b)) {
+    listed.has(a) and listed.has(b) and is_missing_sum(listed, a.plus(b))
+  }
+
+  claim if result is none { has_sums(with_zero(listed)) }
+
+  // If adding `a` never leads out of the vectors, and nor does adding `b`, then nor does adding
+  // their sum. So each vector that's tried about doubles the number that needn't be.
+  vectors = with_zero(listed)
+  var cleared = Set<Translation>()
+  for b in listed {
+    if cleared.has(b) { continue }
+    cleared.add(b)
+    for a in listed {
+      if not vectors.has(a.plus(b)) { return (a, b) }
+      if cleared.has(a) { cleared.add(a.plus(b)) }
+    }
+  }
+
+  none
 }
 
 fn missing_sums_of(vectors: Set<Translation>) -> Set<Translation> {

@@ -35,3 +35,13 @@ test "translations that differ by a centering vector share a representative" {
   expect centering.representative(parse_vector("1/4,3/4,1/3")) == parse_vector("1/4,3/4,1/3")
   expect centering.representative(parse_vector("1/4,1/4,1/3")) == parse_vector("1/4,1/4,1/3")
 }
+
+test "the quick search finds a missing sum whenever there's one" {
+  for chosen in 0..4096 {
+    listed = List
+      .filled_by(12, x => x)
+      .filter(x => (chosen >> x) & 1 == 1)
+      .map(x => Translation { ..no_translation, x })
+    expect (find_open_pair(listed) is none) == missing_sums_of(with_zero(listed)).is_empty()
+  }
+}

@@ -82,15 +82,14 @@ pub fn check(contents: [u8]) -> Report {
   }
 
   if entries.is_empty() { return :problems([no_operations]) }
+  if groups.find_flaw(centering, symmetries) is none {
+    return :group(entries.size, centering.vectors.size - 1)
+  }
 
   findings = if endless.is_empty() {
     groups.check(centering, symmetries)
   } else {
     groups.check_without_products(centering, symmetries)
-  }
-
-  if endless.is_empty() and findings.is_group() {
-    return :group(entries.size, centering.vectors.size - 1)
   }
 
   problems.append(findings.misfits.map(misfit => describe_misfit(entries, misfit)))
