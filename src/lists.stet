@@ -4,13 +4,18 @@ import ./operations { Symmetry }
 import ./translations { Translation }
 
 pub data Entry { line_number: Int, operation: Symmetry }
+pub data CenteringLine { line_number: Int, vector: Translation }
 pub data BadLine { line_number: Int, mistake: Mistake }
 
 pub data Listing {
   entries: List<Entry> = [],
-  centering_vectors: List<Translation> = [],
+  centering_lines: List<CenteringLine> = [],
   bad_lines: List<BadLine> = [],
 }
+
+pub fn Listing.operations(self) -> List<Symmetry> { @entries.map(entry => entry.operation) }
+
+pub fn Listing.vectors(self) -> List<Translation> { @centering_lines.map(line => line.vector) }
 
 // `blank` is also a line that only has a comment.
 pub type Line = blank | operation(Symmetry) | centering(Translation) | bad(Mistake)
@@ -32,8 +37,9 @@ pub fn parse(contents: [u8]) -> Listing {
       and read_line(lines[bad.line_number - 1]) == :bad(bad.mistake)
   }
 
-  claim every vector in result.centering_vectors {
-    any line in lines { read_line(line) == :centering(vector) }
+  claim every kept in result.centering_lines {
+    1 <= kept.line_number <= lines.size
+      and read_line(lines[kept.line_number - 1]) == :centering(kept.vector)
   }
 
   claim is_in_order(result)
@@ -47,6 +53,11 @@ pub fn parse(contents: [u8]) -> Listing {
         and read_line(lines[entry.line_number - 1]) == :operation(entry.operation)
     }
 
+    invariant every kept in listing.centering_lines {
+      1 <= kept.line_number <= index
+        and read_line(lines[kept.line_number - 1]) == :centering(kept.vector)
+    }
+
     invariant every bad in listing.bad_lines {
       1 <= bad.line_number <= index and read_line(lines[bad.line_number - 1]) == :bad(bad.mistake)
     }
@@ -55,7 +66,7 @@ pub fn parse(contents: [u8]) -> Listing {
     match read_line(line) {
       :blank => {}
       :operation(operation) => listing.entries.push(Entry { line_number, operation })
-      :centering(vector) => listing.centering_vectors.push(vector)
+      :centering(vector) => listing.centering_lines.push(CenteringLine { line_number, vector })
       :bad(mistake) => listing.bad_lines.push(BadLine { line_number, mistake })
     }
   }
@@ -69,7 +80,9 @@ spec fn has_line(listing: Listing, line_number: Int, line: Line) -> Bool {
     :operation(operation) => any entry in listing.entries {
       entry.line_number == line_number and entry.operation == operation
     }
-    :centering(vector) => listing.centering_vectors.has(vector)
+    :centering(vector) => any kept in listing.centering_lines {
+      kept.line_number == line_number and kept.vector == vector
+    }
     :bad(mistake) => any bad in listing.bad_lines {
       bad.line_number == line_number and bad.mistake == mistake
     }
@@ -77,8 +90,11 @@ spec fn has_line(listing: Listing, line_number: Int, line: Line) -> Bool {
 }
 
 spec fn is_in_order(listing: Listing) -> Bool {
-  Listing { entries, bad_lines, .. } = listing
+  Listing { entries, centering_lines, bad_lines } = listing
   (every i in 1..entries.size { entries[i - 1].line_number < entries[i].line_number })
+    and (every i in 1..centering_lines.size {
+      centering_lines[i - 1].line_number < centering_lines[i].line_number
+    })
     and every i in 1..bad_lines.size { bad_lines[i - 1].line_number < bad_lines[i].line_number }
 }
 

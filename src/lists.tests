@@ -8,7 +8,7 @@ test "comments and blank lines are passed over, and still counted" {
       Entry { line_number: 2, operation: parse_operation("x,y,z") },
       Entry { line_number: 5, operation: parse_operation("-x,y,-z") },
     ],
-    centering_vectors: [parse_vector("1/2,1/2,0")],
+    centering_lines: [CenteringLine { line_number: 4, vector: parse_vector("1/2,1/2,0") }],
   }
 }
 
@@ -73,7 +73,10 @@ test "each line is read under its own number, however the lines end" (
     } else if sample.means.has('x') {
       expected.entries.push(Entry { line_number, operation: parse_operation(sample.means) })
     } else if not sample.means.is_empty() {
-      expected.centering_vectors.push(parse_vector(sample.means))
+      expected.centering_lines.push(CenteringLine {
+        line_number,
+        vector: parse_vector(sample.means),
+      })
     }
   }
 

@@ -14,20 +14,20 @@ const no_operations = "no operations are listed, not even x,y,z"
 
 pub fn check(contents: [u8]) -> Report {
   spec listing = lists.parse(contents)
-  spec listed = listing.entries.map(entry => entry.operation)
+  spec listed = listing.operations()
   spec endless_lines =
     orders.find_endless(listed).map(found => describe_endless(listing.entries, found))
 
   // A file is called a group exactly when all of it was read, and it is one.
   claim (result is :group(_, _))
     == (listing.bad_lines.is_empty()
-      and Centering(listing.centering_vectors) returns centering
+      and Centering(listing.vectors()) returns centering
       and not listed.is_empty()
       and groups.has_no_duplicates(centering, listed)
       and groups.is_closed(centering, listed))
 
   claim if result is :group(operation_count, vector_count) {
-    Centering(listing.centering_vectors) returns centering
+    Centering(listing.vectors()) returns centering
       and closure.is_present(centering, listed, operations.identity)
       and operation_count == listed.size
       and vector_count == centering.vectors.size - 1
@@ -41,13 +41,13 @@ pub fn check(contents: [u8]) -> Report {
 
   claim if result is :problems(problems)
       and listing.bad_lines.is_empty()
-      and Centering(listing.centering_vectors) fails incomplete {
+      and Centering(listing.vectors()) fails incomplete {
     problems == endless_lines + incomplete.missing_sums.keys().map(sum => describe_missing_sum(sum))
   }
 
   claim if result is :problems(problems)
       and listing.bad_lines.is_empty()
-      and Centering(listing.centering_vectors) returns centering {
+      and Centering(listing.vectors()) returns centering {
     if listed.is_empty() {
       problems == [no_operations]
     } else {
@@ -65,7 +65,8 @@ pub fn check(contents: [u8]) -> Report {
     }
   }
 
-  Listing { entries, centering_vectors, bad_lines } = lists.parse(contents)
+  parsed = lists.parse(contents)
+  Listing { entries, bad_lines, .. } = parsed
 
   // Going on without a line, or without a centering vector, would name products that aren't
   // missing.
@@ -73,10 +74,10 @@ pub fn check(contents: [u8]) -> Report {
     return :problems(bad_lines.map(bad => describe_bad_line(bad)))
   }
 
-  symmetries = entries.map(entry => entry.operation)
+  symmetries = parsed.operations()
   endless = orders.find_endless(symmetries)
   var problems = endless.map(found => describe_endless(entries, found))
-  centering = Centering(centering_vectors) catch incomplete {
+  centering = Centering(parsed.vectors()) catch incomplete {
     problems.append(incomplete.missing_sums.keys().map(sum => describe_missing_sum(sum)))
     return :problems(problems)
   }
