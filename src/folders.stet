@@ -56,13 +56,13 @@ const out_of_memory = "can't be checked: it needs more memory than there is"
 pub fn check(top: Path, name: Str) -> Report? {
   claim read_and_check.calls.size <= 1
   claim read_and_check(top, name) returned result
-    or (result is some(:problems([problem])) and problem == out_of_memory)
+    or (result is some(:problems([problem], [])) and problem == out_of_memory)
 
   // A list that isn't a group can lack as many products as the square of its length. If they don't
   // fit in memory, the other files still have to be checked.
   tasks.isolated(() => read_and_check(top, name)) catch stop {
     if stop.reason is not :memory { panic("the check of a list was stopped: {stop}") }
-    :problems([out_of_memory])
+    :problems([out_of_memory], [])
   }
 }
 
@@ -92,7 +92,7 @@ fn is_link(top: Path, name: Str) -> Bool {
 }
 
 pub fn unreadable(reason: FsError) -> Report {
-  claim result is :problems([_])
+  claim result is :problems([_], [])
 
-  :problems(["can't be read: {reason}"])
+  :problems(["can't be read: {reason}"], [])
 }

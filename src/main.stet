@@ -45,7 +45,7 @@ fn check_once(top: Path) -> u8 {
 
   // And a failure is always explained.
   claim if succeeds and result == 1 {
-    any output.show(_, shown) returned _ { shown is :problems(_) }
+    any output.show(_, shown) returned _ { shown is :problems(_, _) }
   }
 
   contents = folders.scan(top)
@@ -65,7 +65,7 @@ fn check_once(top: Path) -> u8 {
 
     result = folders.check(top, name) else folders.unreadable(:missing)
     output.show(name, result)
-    if result is :problems(_) { all_are_groups = false }
+    if result is :problems(_, _) { all_are_groups = false }
   }
 
   if all_are_groups { 0 } else { 1 }

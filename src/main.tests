@@ -10,7 +10,7 @@ import server/scenarios {
 const inversion = "x,y,z\n-x,-y,-z\n"
 const inversion_report = "closed group (2 operations, 0 centering vectors)\n"
 const no_identity = "-x,-y,-z\n"
-const no_identity_report = "1 problem\n  missing: x,y,z  # line 1, then line 1\n"
+const no_identity_report = "1 problem\n  missing: x,y,z  # line 1, then line 1\n  fix: add x,y,z\n"
 const denied = "1 problem\n  can't be read: access is denied\n"
 
 fn with_folder(scene: fn()) {

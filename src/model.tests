@@ -201,25 +201,117 @@ fn is_closed_with_identity(vectors: [Twelfths], listed: [Rows]) -> Bool {
     and all.all(a => all.all(b => all.any(rows => is_alike([], rows, times(a, b)))))
 }
 
+fn is_group(vectors: [Twelfths], listed: [Rows]) -> Bool {
+  listed.all(a => listed.count(b => is_alike(vectors, a, b)) == 1)
+    and missing_sums(vectors).is_empty()
+    and is_closed_with_identity(vectors, listed)
+}
+
+// Returns those of the vectors and products named as missing that would make the list a group.
+// `form` chooses how to write a product.
+fn completions(vectors: [Twelfths], listed: [Rows], form: fn(Rows) -> Rows) -> List<Text> {
+  var found = List<Text>()
+  if not missing_sums(vectors).is_empty() {
+    for a in vectors {
+      for b in vectors {
+        sum: Twelfths = [a[0] + b[0], a[1] + b[1], a[2] + b[2]]
+        if not is_centering(vectors, sum) and is_group(vectors + [sum], listed) {
+          found.push_unique("centering {spelled_vector(sum)}")
+        }
+      }
+    }
+
+    return found
+  }
+
+  var known = copy listed
+  for second in listed {
+    for first in listed {
+      product = times(second, first)
+      if known.any(rows => is_alike(vectors, rows, product)) { continue }
+      known.push(product)
+      if is_group(vectors, listed + [product]) and endless_lines(listed).is_empty() {
+        found.push(spelled(form(product)))
+      }
+    }
+  }
+
+  found
+}
+
+// `components` are those of the line that's changed, as they're printed.
+fn closest(vectors: [Twelfths], product: Rows, components: [Text]) -> Rows {
+  forms = [product] + vectors.map(vector => shifted(product, vector))
+  forms.sorted_by(
+    form => (
+      [0, 1, 2].count(i => spelled_row(form[i]) != components[i]),
+      form.map(row => row[3].floor_mod(12)),
+    )
+  )[0]
+}
+
+// Tries every line, and everything that would be named as missing without it.
+fn expected_fixes(vectors: [Twelfths], listed: [Rows]) -> List<Text> {
+  var changes = List<Text>(), deletes = List<Text>()
+  for at in 0..listed.size + vectors.size {
+    var other_vectors = copy vectors, others = copy listed
+    components = if at < listed.size {
+      others.remove(at).map(row => spelled_row(row))
+    } else {
+      other_vectors.remove(at - listed.size).map(twelfths => fraction(twelfths))
+    }
+
+    for text in completions(
+      other_vectors,
+      others,
+      rows => closest(other_vectors, rows, components),
+    ) {
+      changes.push("change line {at + 1} to {text}")
+    }
+
+    if is_group(other_vectors, others) { deletes.push("delete line {at + 1}") }
+  }
+
+  changes + completions(vectors, listed, rows => rows).map(text => "add {text}") + deletes
+}
+
 fn expected_report(vectors: [Twelfths], listed: [Rows]) -> Report {
   endless = endless_lines(listed)
   sums = missing_sums(vectors)
-  if not sums.is_empty() { return :problems(endless + sums) }
+  if not sums.is_empty() {
+    return :problems(endless + sums, expected_fixes(vectors, listed))
+  }
 
   problems = endless
     + turned_vectors(vectors, listed)
     + duplicates_and_missing(vectors, listed)
       .filter(line => endless.is_empty() or not line.starts_with("missing"))
-  if not problems.is_empty() { return :problems(problems) }
+  if not problems.is_empty() { return :problems(problems, expected_fixes(vectors, listed)) }
 
   distinct = Set.of(vectors.map(vector => spelled_vector(vector)))
   :group(listed.size, distinct.count(vector => vector != "0,0,0"))
 }
 
+// Edits the lines as a user would who had read the fix.
+fn after_fix(lines: [Text], fix: Str) -> List<Text> {
+  var edited = copy lines
+  if fix.strip_prefix("add ") is some(line) { return edited + [copy line] }
+  (command, replacement) = fix.cut_text(" to ")
+  line_number = command.words().last()?.to_int() else panic("no line is named")
+  edited[line_number - 1] = replacement else ""
+  edited
+}
+
 fn compare(vectors: [Twelfths], listed: [Rows]) {
   centering = vectors.map(v => "centering {v[0]}/12, {v[1]}/12, {v[2]}/12")
-  found = report.check((listed.map(rows => typed(rows)) + centering).join("\n"))
+  lines = listed.map(rows => typed(rows)) + centering
+  found = report.check(lines.join("\n"))
   expect found == expected_report(vectors, listed)
+  if found is :problems(_, fixes) {
+    for fix in fixes {
+      expect report.check(after_fix(lines, fix).join("\n")) is :group(_, _)
+    }
+  }
 
   // The verdict also follows from what a group is, whatever the wording.
   expect (found is :group(_, _))
@@ -259,4 +351,73 @@ test "a usual centering with one vector left out is reported as the model says" 
   var vectors = copy each(Lattice.all).vectors
   vectors.remove(each(0..vectors.size))
   compare(vectors, [Rotation.same.rows, each(Rotation.all).rows])
+}
+
+// Returns the group that the generators make, or none if it's too large for the model.
+fn generated_group(vectors: [Twelfths], generators: [Rows]) -> List<Rows>? {
+  var group: List<Rows> = [Rotation.same.rows], done = 0
+  while done < group.size {
+    for generator in generators {
+      product = times(group[done], generator)
+      if not group.any(rows => is_alike(vectors, rows, product)) { group.push(product) }
+    }
+
+    if group.size > 12 { return none }
+    done += 1
+  }
+
+  group
+}
+
+// A number in a slip chooses a line.
+type Slip =
+  | drop_operation(u8)
+  | repeat_operation(u8, Shift)
+  | move_operation(u8, Shift)
+  | insert_operation(u8, Rotation, Shift)
+  | replace_operation(u8, Rotation, Shift)
+  | drop_vector(u8)
+  | insert_vector(Shift)
+
+fn make_slip(slip: Slip, edit vectors: List<Twelfths>, edit listed: List<Rows>) {
+  size = listed.size
+  match slip {
+    :drop_operation(n) => if size > 1 { _ = listed.remove(n % size) }
+    :repeat_operation(n, shift) => listed.push(shifted(listed[n % size], shift.twelfths))
+    :move_operation(n, shift) => listed[n % size] = shifted(listed[n % size], shift.twelfths)
+    :insert_operation(n, rotation, shift) =>
+      listed.insert(n % size, shifted(rotation.rows, shift.twelfths))
+    :replace_operation(n, rotation, shift) =>
+      listed[n % size] = shifted(rotation.rows, shift.twelfths)
+    :drop_vector(n) => if vectors.size > 0 { _ = vectors.remove(n % vectors.size) }
+    :insert_vector(shift) => vectors.push(shift.twelfths)
+  }
+}
+
+// Few generated lists have a fix, but most of these do.
+test "a group with a slip or two is reported as the model says" (
+  lattice: Lattice,
+  generators: [(Rotation, Shift); 2],
+  slip: Slip,
+  another: Slip?,
+) {
+  set_time_limit(120s)
+  var vectors = copy lattice.vectors[1..]
+  both = generators.map(((rotation, shift)) => shifted(rotation.rows, shift.twelfths))
+  var listed = generated_group(vectors, both) else generated_group(vectors, both[..1]) else both
+  make_slip(slip, edit vectors, edit listed)
+  if another is some(second) { make_slip(second, edit vectors, edit listed) }
+  compare(vectors, listed)
+}
+
+test "every short list is reported as the model says" {
+  set_time_limit(120s)
+  vectors = [each(Shift.all), each(Shift.all)].map(shift => shift.twelfths)[..each(0..3)]
+  for a in Rotation.all {
+    compare(vectors, [a.rows])
+    for b in Rotation.all {
+      compare(vectors, [a.rows, b.rows])
+      compare(vectors, [a.rows, Rotation.same.rows, b.rows])
+    }
+  }
 }

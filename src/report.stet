@@ -1,14 +1,17 @@
 // Checks a file's contents, and puts what was found into words.
 import ./closure { Product }
+import ./fixes { Fix, Item }
 import ./groups { Misfit }
 import ./lattice { Centering }
 import ./lists { BadLine, Entry, Listing }
 import ./notation { operation_text, vector_text }
-import ./operations
+import ./operations { Operation }
 import ./orders { Endless }
 import ./translations { Translation }
 
-pub type Report = group(operations: Int, centering_vectors: Int) | problems(List<Text>)
+pub type Report =
+  | group(operations: Int, centering_vectors: Int)
+  | problems(List<Text>, fixes: List<Text>)
 
 const no_operations = "no operations are listed, not even x,y,z"
 
@@ -34,18 +37,18 @@ pub fn check(contents: [u8]) -> Report {
   }
 
   // Any other file has a problem for each thing that was found, and no others.
-  claim if result is :problems(problems) { not problems.is_empty() }
-  claim if result is :problems(problems) and not listing.bad_lines.is_empty() {
+  claim if result is :problems(problems, _) { not problems.is_empty() }
+  claim if result is :problems(problems, _) and not listing.bad_lines.is_empty() {
     problems == listing.bad_lines.map(bad => describe_bad_line(bad))
   }
 
-  claim if result is :problems(problems)
+  claim if result is :problems(problems, _)
       and listing.bad_lines.is_empty()
       and Centering(listing.vectors()) fails incomplete {
     problems == endless_lines + incomplete.missing_sums.keys().map(sum => describe_missing_sum(sum))
   }
 
-  claim if result is :problems(problems)
+  claim if result is :problems(problems, _)
       and listing.bad_lines.is_empty()
       and Centering(listing.vectors()) returns centering {
     if listed.is_empty() {
@@ -71,7 +74,7 @@ pub fn check(contents: [u8]) -> Report {
   // Going on without a line, or without a centering vector, would name products that aren't
   // missing.
   if not bad_lines.is_empty() {
-    return :problems(bad_lines.map(bad => describe_bad_line(bad)))
+    return :problems(bad_lines.map(bad => describe_bad_line(bad)), [])
   }
 
   symmetries = parsed.operations()
@@ -79,10 +82,10 @@ pub fn check(contents: [u8]) -> Report {
   var problems = endless.map(found => describe_endless(entries, found))
   centering = Centering(parsed.vectors()) catch incomplete {
     problems.append(incomplete.missing_sums.keys().map(sum => describe_missing_sum(sum)))
-    return :problems(problems)
+    return :problems(problems, describe_fixes(parsed, none))
   }
 
-  if entries.is_empty() { return :problems([no_operations]) }
+  if entries.is_empty() { return :problems([no_operations], []) }
   if groups.find_flaw(centering, symmetries) is none {
     return :group(entries.size, centering.vectors.size - 1)
   }
@@ -96,7 +99,8 @@ pub fn check(contents: [u8]) -> Report {
   problems.append(findings.misfits.map(misfit => describe_misfit(entries, misfit)))
   problems.append(findings.duplicates.map(group => describe_duplicates(entries, group)))
   problems.append(findings.missing.map(product => describe_missing(entries, product)))
-  :problems(problems)
+  named = if findings.missing is [product] { some(product.operation) } else { none }
+  :problems(problems, describe_fixes(parsed, named))
 }
 
 fn describe_bad_line(bad: BadLine) -> Text { "line {bad.line_number}: {bad.mistake.message}" }
@@ -142,12 +146,36 @@ fn describe_missing(entries: [Entry], product: Product) -> Text {
   "missing: {operation_text(product.operation)}  # line {first}, then line {second}"
 }
 
-// Returns one line about the file, and then an indented line for each problem.
+fn describe_fixes(listing: Listing, named: Operation?) -> List<Text> {
+  fixes.find(listing, named).map(fix => describe_fix(fix))
+}
+
+fn describe_fix(fix: Fix) -> Text {
+  match fix {
+    :change(line_number, item) => "change line {line_number} to {item_text(item)}"
+    :add(item) => "add {item_text(item)}"
+    :delete(line_number) => "delete line {line_number}"
+  }
+}
+
+fn item_text(item: Item) -> Text {
+  match item {
+    :operation(operation) => operation_text(operation)
+    :centering(vector) => "centering {vector_text(vector)}"
+  }
+}
+
+// Returns one line about the file, and then an indented line for each problem and each fix.
 pub fn Report.text_for(self, name: Str) -> Text {
-  claim if self is :problems(problems) {
+  claim if self is :problems(problems, offers) {
     result
       == "{name}: {problems.size.with_noun("problem", "problems")}\n".bytes
         + problems.flat_map(problem => "  {problem}\n".bytes)
+        + if offers.is_empty() {
+          []
+        } else {
+          "  fix: {offers[0]}\n".bytes + offers[1..].flat_map(offer => "  or: {offer}\n".bytes)
+        }
   }
 
   match self {
@@ -156,9 +184,14 @@ pub fn Report.text_for(self, name: Str) -> Text {
       vectors = vector_count.with_noun("centering vector", "centering vectors")
       "{name}: closed group ({listed}, {vectors})\n"
     }
-    :problems(problems) => {
+    :problems(problems, offers) => {
       var text = "{name}: {problems.size.with_noun("problem", "problems")}\n"
       for problem in problems { text.add("  {problem}\n") }
+      if offers.first() is some(first) {
+        text.add("  fix: {first}\n")
+        for offer in offers[1..] { text.add("  or: {offer}\n") }
+      }
+
       text
     }
   }

@@ -1,5 +1,5 @@
 fn problems_in(contents: Str) -> List<Text> {
-  :problems(problems) = check(contents) else return []
+  :problems(problems, _) = check(contents) else return []
   problems
 }
 
@@ -21,6 +21,8 @@ test "duplicates and missing products are named by their lines" {
     cmm2.sym: 2 problems
       duplicates: line 4 (-x,-y,z) = line 6 (-x+1/2,-y+1/2,z)
       missing: -x,y,z  # line 5, then line 4
+      fix: change line 4 to -x,y,z
+      or: change line 6 to -x+1/2,y+1/2,z
 
     """
 }

@@ -32,5 +32,6 @@ diff - out <<'END'
 a.sym: closed group (3,072 operations, 0 centering vectors)
 b.sym: 1 problem
   missing: -z+3/4,-y+3/4,-x+3/4  # line 3055, then line 2
+  fix: add -z+3/4,-y+3/4,-x+3/4
 c.sym: closed group (48 operations, 1,727 centering vectors)
 END

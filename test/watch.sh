@@ -24,7 +24,8 @@ expect_last 'a.sym: closed group (1 operation, 0 centering vectors)'
 
 # In place.
 printf -- '-y,x,z\n' >> lists/a.sym
-expect_last 'a.sym: 1 problem' '  missing: -x,-y,z  # line 2, then line 2'
+expect_last 'a.sym: 1 problem' '  missing: -x,-y,z  # line 2, then line 2' \
+  '  fix: delete line 2'
 
 # By renaming a temporary file.
 sed -i 's/-y,x,z/-x,-y,z/' lists/a.sym
@@ -43,7 +44,8 @@ printf 'x,y,z\n' > shared
 ln shared lists/shared.sym
 expect_last 'shared.sym: closed group (1 operation, 0 centering vectors)'
 printf -- '-y,x,z\n' >> shared
-expect_last 'shared.sym: 1 problem' '  missing: -x,-y,z  # line 2, then line 2'
+expect_last 'shared.sym: 1 problem' '  missing: -x,-y,z  # line 2, then line 2' \
+  '  fix: delete line 2'
 rm lists/shared.sym
 expect_last 'shared.sym: removed'
 

@@ -1,0 +1,185 @@
+// These tests go through whole reports, since that's where a fix is defined.
+import ./report
+
+// The lines have spaces between them, and `c:` is short for `centering `.
+fn contents_of(lines: Str) -> Text { lines.replace(" ", "\n").replace("c:", "centering ") }
+
+fn printed(lines: Str) -> Text { report.check(contents_of(lines)).text_for("a.sym") }
+
+fn fixes_for(lines: Str) -> List<Text> {
+  :problems(_, offers) = report.check(contents_of(lines)) else return []
+  offers
+}
+
+test "a mistyped translation is pointed out" {
+  lines = "#Pnma x,y,z -x+1/2,-y,z+1/2 -x,y+1/2,-z x+1/2,-y+1/2,-z+1/2 -x,-y,-z"
+    + " x+1/2,y,-z x,-y+1/2,z -x+1/2,y+1/2,z+1/2"
+  expect printed(lines) == """
+    a.sym: 7 problems
+      missing: x+1/2,y,-z+1/2  # line 6, then line 3
+      missing: -x,-y,-z+1/2  # line 7, then line 3
+      missing: -x+1/2,y+1/2,z  # line 7, then line 4
+      missing: x,-y+1/2,z+1/2  # line 7, then line 5
+      missing: -x+1/2,-y,z  # line 7, then line 6
+      missing: x+1/2,-y+1/2,-z  # line 8, then line 7
+      missing: -x,y+1/2,-z+1/2  # line 9, then line 7
+      fix: change line 7 to x+1/2,y,-z+1/2
+
+    """
+}
+
+test "either of two duplicates may be the missing operation" {
+  expect printed("c:1/2,1/2,0 x,y,z -x,-y,z x,-y,z -x+1/2,-y+1/2,z") == """
+    a.sym: 2 problems
+      duplicates: line 3 (-x,-y,z) = line 5 (-x+1/2,-y+1/2,z)
+      missing: -x,y,z  # line 4, then line 3
+      fix: change line 3 to -x,y,z
+      or: change line 5 to -x+1/2,y+1/2,z
+
+    """
+}
+
+test "a list may be mended by adding a line, or by deleting one" {
+  expect printed("x,y,z -x,-y,z -x,y,-z") == """
+    a.sym: 1 problem
+      missing: x,-y,-z  # line 3, then line 2
+      fix: add x,-y,-z
+      or: delete line 2
+      or: delete line 3
+
+    """
+
+  expect printed("x,y,z -x,-y,-z 1-x,-y,-z") == """
+    a.sym: 1 problem
+      duplicates: line 2 (-x,-y,-z) = line 3 (-x,-y,-z)
+      fix: delete line 2
+      or: delete line 3
+
+    """
+}
+
+test "a wrong sign is mended, though no product is named" {
+  expect printed("x,y,z -y,x+y,z+1/3 -x+y,-x,z+2/3") == """
+    a.sym: 1 problem
+      lines 2 and 3: can't be in one group, since repeating their product never gives x,y,z
+      fix: change line 2 to -y,x-y,z+1/3
+
+    """
+
+  expect printed("x,y,z -y,x-y,z+2/3 -x+y,x,z+1/3") == """
+    a.sym: 1 problem
+      line 3: can't be in any group, since repeating it never gives x,y,z
+      fix: change line 3 to -x+y,-x,z+1/3
+
+    """
+}
+
+test "centering lines are mended too" {
+  expect printed("c:0,1/2,1/2 c:1/2,0,1/2 x,y,z") == """
+    a.sym: 1 problem
+      missing: centering 1/2,1/2,0  # a sum of listed centering vectors
+      fix: add centering 1/2,1/2,0
+      or: delete line 1
+      or: delete line 2
+
+    """
+
+  expect printed("c:2/3,1/3,1/3 c:1/3,2/3,1/3 x,y,z -y,x-y,z -x+y,-x,z") == """
+    a.sym: 3 problems
+      missing: centering 1/3,2/3,2/3  # a sum of listed centering vectors
+      missing: centering 0,0,2/3  # a sum of listed centering vectors
+      missing: centering 2/3,1/3,2/3  # a sum of listed centering vectors
+      fix: change line 1 to centering 2/3,1/3,2/3
+      or: change line 2 to centering 1/3,2/3,2/3
+
+    """
+}
+
+test "lines that can't be in a group may have no fix" {
+  expect printed("x,y,z -x+1000000y,y,z") == """
+    a.sym: closed group (2 operations, 0 centering vectors)
+
+    """
+
+  expect printed("x,y,z -x,-y,z -y,x,z -y,x-y,z x-y,x,z") == """
+    a.sym: 1 problem
+      lines 3 and 4: can't be in one group, since repeating their product never gives x,y,z
+
+    """
+
+  expect printed("x,y,z x+1000000y,y+1000000z,z x+y,y,z x,y,z+1") == """
+    a.sym: 3 problems
+      line 2: can't be in any group, since repeating it never gives x,y,z
+      line 3: can't be in any group, since repeating it never gives x,y,z
+      duplicates: line 1 (x,y,z) = line 4 (x,y,z)
+
+    """
+}
+
+test "a list that no single line mends has no fixes, and nor has one with a bad line" {
+  expect printed("-y,x,z") == """
+    a.sym: 1 problem
+      missing: -x,-y,z  # line 1, then line 1
+
+    """
+
+  expect printed("x,y,z -x,-y,z -x,y,-z x,-x,-z x+y,y,z") == """
+    a.sym: 1 problem
+      line 4: this isn't a symmetry operation, since its determinant isn't 1 or -1
+
+    """
+}
+
+test "a fix may depend on the centering" {
+  expect printed("c:1/2,1/2,0 x,y,z -x,y,-z x+1/2,y+1/2,z -x+1/2,y+1/2,-z") == """
+    a.sym: 2 problems
+      duplicates: line 2 (x,y,z) = line 4 (x+1/2,y+1/2,z)
+      duplicates: line 3 (-x,y,-z) = line 5 (-x+1/2,y+1/2,-z)
+      fix: delete line 1
+
+    """
+
+  expect printed("c:1/2,1/2,1/2 x,y,z -x+1/2,-y+1/2,z+1/2 -y,x+1/2,z+1/4 y+1/2,x,z+3/4") == """
+    a.sym: 4 problems
+      missing: y+1/2,-x,z+3/4  # line 4, then line 3
+      missing: -y,-x+1/2,z+1/4  # line 5, then line 3
+      missing: -x,y,z  # line 5, then line 4
+      missing: x,-y,z  # line 4, then line 5
+      fix: change line 4 to -y,-x+1/2,z+1/4
+      or: change line 5 to y+1/2,-x,z+3/4
+
+    """
+}
+
+test "a centering line may become an operation, which takes its smallest translation" {
+  expect fixes_for("c:1/2,1/2,0 x,y,z -x+1/2,-y+1/2,z x,-y,z c:0,0,0") == [
+    "change line 1 to -x+1/2,y+1/2,z",
+    "change line 5 to -x,y,z",
+    "add -x+1/2,y+1/2,z",
+    "delete line 3",
+    "delete line 4",
+  ]
+
+  expect fixes_for("x,y,z c:1/2,0,0 -x,y,z x,-y,z")
+    == ["change line 2 to -x,-y,z", "add -x,-y,z", "delete line 3", "delete line 4"]
+}
+
+test "an operation may become a centering line, and so may each copy of a repeated vector" {
+  expect fixes_for("x,y,z c:1/3,0,0 -x,-y,-z c:4/3,0,0") == [
+    "change line 2 to centering 2/3,0,0",
+    "change line 3 to centering 2/3,0,0",
+    "change line 4 to centering 2/3,0,0",
+    "add centering 2/3,0,0",
+  ]
+}
+
+test "a line that would complete the group isn't offered unless it would be named as missing" {
+  expect fixes_for("x,y,z x,y,z") == ["delete line 1", "delete line 2"]
+  expect fixes_for(each("", "c:1/3,0,0", "x+y,y,z", "-y,x,z")).is_empty()
+}
+
+test "a product that's too large to be read back isn't offered" {
+  expect fixes_for("x,y,z -y+500000z,x-y-500000z,z")
+    == ["add -x+y+1000000z,-x+500000z,z", "delete line 2"]
+  expect fixes_for("x,y,z -y+500001z,x-y-500000z,z") == ["delete line 2"]
+}
