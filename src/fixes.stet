@@ -1,33 +1,69 @@
 // Finds the ways to make a list a group by changing, adding or deleting one line.
+import ./closure { Product }
 import ./groups
 import ./lattice { Centering }
 import ./lists { CenteringLine, Entry, Listing }
 import ./operations { Operation, Symmetry }
-import ./translations { Translation }
+import ./translations { Translation, no_translation }
 
 // What a line may hold.
 pub type Item = operation(Symmetry) | centering(Translation)
 
 pub type Fix = change(line_number: Int, Item) | add(Item) | delete(line_number: Int)
 
-// One reason why a list isn't a group. `missing` is a sum or a product that it lacks, if that's the
-// reason and it could be written on a line.
-data Flaw { missing: Item? = none }
+// One reason why a list isn't a group, and the lines that show it. `missing` is the sum or the
+// product of those lines, if that's what the list lacks and it could be written on a line.
+data Flaw { lines: List<Int> = [], missing: Item? = none }
 
 // Returns every fix, in the order that they're printed. If the report names just one product as
 // missing, `named` is that product, so that it's added in the same form.
+//
+// Only a few lines need trying. A fix has to get rid of the flaw, so it either touches one of the
+// flaw's lines or supplies what's missing. If it supplies that in place of another line, then
+// adding it instead gives a list with a flaw that involves that line, or else a group that can
+// spare it.
 pub fn find(listing: Listing, named: Operation?) -> List<Fix> {
   flaw = find_flaw(listing) else return []
-  var fixes = List<Fix>()
+  (needed, spare) = split_centering(listing)
+  var fixes = List<Fix>(), suspects = Set.of(flaw.lines)
   addition = if named is some(product) { item_of(product) } else { flaw.missing }
-  if addition is some(item) and find_flaw(with_item(listing, item)) is none {
-    fixes.push(:add(item))
+  if addition is some(item) {
+    if find_flaw(with_item(listing, item)) is some(next) {
+      suspects.extend(next.lines)
+    } else {
+      // Removing a spare line changes nothing, so what can be added can also take its place.
+      fixes.push(:add(item))
+      form = closest_form(listing, none, item)
+      fixes.append(spare.map(line_number => Fix.change(line_number, form)))
+    }
   }
 
-  lines = listing.entries.map(entry => entry.line_number)
-    + listing.centering_lines.map(line => line.line_number)
+  // A subgroup's size divides the group's. So of the other lines, a group can only spare one of two
+  // operations, or its only centering vector. Dropping that vector may also mend any other flaw.
+  lines = listing.entries
+      .map(entry => entry.line_number)
+      .filter(line_number => listing.entries.size <= 2 or suspects.has(line_number))
+    + needed.filter(line_number => needed.size == 1 or suspects.has(line_number))
   fixes.append(lines.filter_map(line_number => fix_line(listing, line_number)))
   fixes.sorted_by(fix => place_of(fix))
+}
+
+// Returns the numbers of the centering lines that count, and of those that could be left out
+// because they're 0,0,0 or another line has the same vector.
+fn split_centering(listing: Listing) -> (List<Int>, List<Int>) {
+  var counts = Map.of_pairs([(no_translation, 1)])
+  for line in listing.centering_lines { counts.increment(line.vector) }
+
+  var needed = List<Int>(), spare = List<Int>()
+  for line in listing.centering_lines {
+    if counts[line.vector] == 1 {
+      needed.push(line.line_number)
+    } else {
+      spare.push(line.line_number)
+    }
+  }
+
+  (needed, spare)
 }
 
 table place_of(fix: Fix) -> (Int, Int) {
@@ -40,35 +76,40 @@ table place_of(fix: Fix) -> (Int, Int) {
 fn fix_line(listing: Listing, line_number: Int) -> Fix? {
   rest = without_line(listing, line_number)
   flaw = find_flaw(rest) else return :delete(line_number)
-  item = closest_form(listing, line_number, try flaw.missing)
+  typed = listing.entries.first_where(entry => entry.line_number == line_number)?.operation
+  item = closest_form(rest, typed, try flaw.missing)
   if find_flaw(with_item(rest, item)) is none { :change(line_number, item) } else { none }
 }
 
 fn find_flaw(listing: Listing) -> Flaw? {
   (vectors, listed) = (listing.vectors(), listing.operations())
   if lattice.find_open_pair(vectors) is some((a, b)) {
-    return Flaw { missing: :centering(a.plus(b)) }
+    lines = listing.centering_lines.filter(line => line.vector == a or line.vector == b)
+    return Flaw { lines: lines.map(line => line.line_number), missing: :centering(a.plus(b)) }
   }
 
   if listed.is_empty() { return Flaw {} }
   centering = Centering(vectors) catch _ { panic("no sum is missing") }
+  numbers = listing.entries.map(entry => entry.line_number)
   match try groups.find_flaw(centering, listed) {
-    :missing(product) => Flaw { missing: item_of(product.operation) }
-    :duplicates(_, _) | :misfit(_) => Flaw {}
+    :duplicates(i, j) => Flaw { lines: [numbers[i], numbers[j]] }
+    :missing(Product { operation, second, first }) => Flaw {
+      lines: [numbers[second], numbers[first]],
+      missing: item_of(operation),
+    }
+    :misfit(at) => Flaw { lines: [numbers[at]] }
   }
 }
 
 // Returns none if a coefficient is too large, since the line couldn't be read back.
 fn item_of(product: Operation) -> Item? { :operation(try Symmetry.of(product)) }
 
-// Of an operation's forms, returns the one that keeps the most of the line that it replaces, and
+// Of an operation's forms, returns the one that keeps the most of `typed`, which it replaces, and
 // then has the smallest translation.
-fn closest_form(listing: Listing, line_number: Int, item: Item) -> Item {
+fn closest_form(listing: Listing, typed: Symmetry?, item: Item) -> Item {
   :operation(operation) = item else return item
-  typed = listing.entries.first_where(entry => entry.line_number == line_number)?.operation
   var closest = operation
   for line in listing.centering_lines {
-    if line.line_number == line_number { continue }
     form = Operation { ..operation, translation: operation.translation.plus(line.vector) }
     if distance(typed, form) < distance(typed, closest) { closest = form }
   }
@@ -104,8 +145,8 @@ fn without_line(listing: Listing, line_number: Int) -> Listing {
 // verdict.
 const new_line = 0
 
-fn with_item(listing: Listing, item: Item) -> Listing {
-  var longer = copy listing
+fn with_item(take listing: Listing, item: Item) -> Listing {
+  var longer = listing
   match item {
     :operation(operation) => longer.entries.push(Entry { line_number: new_line, operation })
     :centering(vector) =>

@@ -183,3 +183,9 @@ test "a product that's too large to be read back isn't offered" {
     == ["add -x+y+1000000z,-x+500000z,z", "delete line 2"]
   expect fixes_for("x,y,z -y+500001z,x-y-500000z,z") == ["delete line 2"]
 }
+
+test "a fix is found where the operations don't suit the centering until it's made" {
+  expect fixes_for("c:1/2,1/2,0 x,y,z z,x,y y,z,x x,y+1/2,z+1/2 z,x+1/2,y+1/2 y,z+1/2,x+1/4")
+    == ["change line 7 to y,z+1/2,x+1/2"]
+  expect fixes_for("c:1/2,1/2,0 x,y,z x,z,y") == ["delete line 1", "delete line 3"]
+}

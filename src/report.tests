@@ -1,3 +1,5 @@
+import ./notation
+
 fn problems_in(contents: Str) -> List<Text> {
   :problems(problems, _) = check(contents) else return []
   problems
@@ -76,18 +78,21 @@ test "they don't hide a problem with the centering" {
 }
 
 // Pastes in whatever is named as missing, until nothing is.
-fn completed(generators: [Str]) -> Report {
+fn completed_contents(generators: [Str]) -> Text {
   var contents = generators.join("\n")
   loop {
     additions = problems_in(contents).filter_map(problem => copy problem.strip_prefix("missing: "))
-    if additions.is_empty() { return check(contents) }
+    if additions.is_empty() { return contents }
     contents += "\n" + additions.join("\n")
   }
 }
 
+fn completed(generators: [Str]) -> Report { check(completed_contents(generators)) }
+
+const fd3m: List<Str> = ["-x+3/4,-y+1/4,z+1/2", "z,x,y", "y+3/4,x+1/4,-z+1/2", "-x,-y,-z"]
+
 // The generators and the orders are those of the International Tables.
 test "following the advice builds known space groups" {
-  fd3m = ["-x+3/4,-y+1/4,z+1/2", "z,x,y", "y+3/4,x+1/4,-z+1/2", "-x,-y,-z"]
   ia3d = ["-x+1/2,-y,z+1/2", "z,x,y", "y+3/4,x+1/4,-z+1/4", "-x,-y,-z"]
   r3c = ["-y,x-y,z", "y,x,-z+1/2", "-x,-y,-z"]
   p6122 = ["x-y,x,z+1/6", "y,x,-z+1/3"]
@@ -96,6 +101,18 @@ test "following the advice builds known space groups" {
   expect completed(ia3d + ["centering 1/2,1/2,1/2"]) == :group(48, 1)
   expect completed(r3c + ["centering 2/3,1/3,1/3"]) == :group(12, 2)
   expect completed(p6122) == :group(12, 0)
+}
+
+test "whichever line of Fd-3m is off by 1/4, the one fix is to put it back" {
+  lines = completed_contents(fd3m).lines().map(line => copy line.cut('#').0.trim())
+  for at, line in lines {
+    var operation: Operation = notation.parse_operation(line)
+    operation.translation.z = (operation.translation.z + 3) % 12
+    var mistyped = copy lines
+    mistyped[at] = operation_text(operation)
+    expect check(mistyped.join("\n")) is :problems(_, offers)
+      and offers == ["change line {at + 1} to {line}"]
+  }
 }
 
 test "no contents cause a panic" (contents: List<u8>) { _ = check(contents) }

@@ -35,3 +35,28 @@ b.sym: 1 problem
   fix: add -z+3/4,-y+3/4,-x+3/4
 c.sym: closed group (48 operations, 1,727 centering vectors)
 END
+
+# Each of these has one slip. Checking the list again for every line would take many minutes.
+mkdir slips
+sed '3000s/.*/-z+1\/12,y,x/' lists/a.sym > slips/a.sym
+sed '3000s/.*/x+y,y,z/' lists/a.sym > slips/b.sym
+sed '50d; $d' lists/c.sym > slips/c.sym
+{ sed '$d' lists/a.sym; yes 'centering 0,0,0' | head -n 3000; } > slips/d.sym
+
+code=0
+timeout 60 "$PROGRAM" --once slips > out || code=$?
+test $code = 1
+test "$(grep -c '^  or: change line [0-9]* to -z+3/4,-y+3/4,-x+3/4$' out)" = 2999
+grep -v -e '^  missing:' -e '^  or: change' out > summary
+diff - summary <<'END'
+a.sym: 5,631 problems
+  fix: change line 3000 to -z+3/4,-y+1/4,-x+1/2
+b.sym: 1 problem
+  line 3000: can't be in any group, since repeating it never gives x,y,z
+  fix: change line 3000 to -z+3/4,-y+1/4,-x+1/2
+c.sym: 1 problem
+  fix: add centering 1/12,1/12,1/6
+d.sym: 1 problem
+  fix: change line 3072 to -z+3/4,-y+3/4,-x+3/4
+  or: add -z+3/4,-y+3/4,-x+3/4
+END
