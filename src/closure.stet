@@ -106,7 +106,7 @@ pub fn classes_of(centering: Centering, listed: [Symmetry]) -> Set<Operation> {
 // `operation` applies the listed operation at `first`, and then the one at `second`.
 pub data Product { operation: Operation, second: Size, first: Size }
 
-spec fn is_product_of(listed: [Symmetry], product: Product) -> Bool {
+pub spec fn is_product_of(listed: [Symmetry], product: Product) -> Bool {
   product.second < listed.size
     and product.first < listed.size
     and product.operation == compose(listed[product.second], listed[product.first])

@@ -92,21 +92,48 @@ pub fn check(centering: Centering, listed: [Symmetry]) -> Findings {
 // One reason why a list isn't a group.
 pub type Flaw = duplicates(Size, Size) | missing(Product) | misfit(Size)
 
+pub spec fn is_lacked(centering: Centering, listed: [Symmetry], product: Product) -> Bool {
+  closure.is_product_of(listed, product) and not is_present(centering, listed, product.operation)
+}
+
 // Returns none for a group. This is far quicker than `check`, as it doesn't multiply every pair.
 pub fn find_flaw(centering: Centering, listed: [Symmetry]) -> Flaw? {
   require listed.size > 0
   claim (result is none) == (has_no_duplicates(centering, listed) and is_closed(centering, listed))
   claim if result is none { is_present(centering, listed, identity) }
+  claim if result is some(:duplicates(i, j)) { i < j < listed.size }
+  claim if result is some(:missing(product)) { is_lacked(centering, listed, product) }
+  claim if result is some(:misfit(at)) { at < listed.size }
+
+  prove if has_no_duplicates(centering, listed) and is_closed(centering, listed) {
+    has_products(centering, listed) and suits_centering(centering, listed)
+  } by {
+    group_passes(centering, listed)
+  }
 
   var positions = Map<Operation, Size>()
   for at, operation in listed {
+    invariant are_positions(centering, listed, positions, at)
+
     class = class_of(centering, operation)
-    if positions.get(class) is some(earlier) { return :duplicates(earlier, at) }
+    if positions.get(class) is some(earlier) {
+      proof classes_match(centering, operation, listed[earlier])
+      return :duplicates(earlier, at)
+    }
+
     positions[class] = at
+  }
+
+  prove every i in 0..listed.size {
+    every j in 0..i { not are_alike(centering, listed[i], listed[j]) }
+  } by {
+    classes_match(centering, listed[i], listed[j])
   }
 
   if find_one_missing(centering, listed, positions) is some(product) { return :missing(product) }
   if find_misfits(centering, listed).first() is some(misfit) { return :misfit(misfit.at) }
+  proof closed_with_centering(centering, listed)
+  proof has_identity(centering, listed)
   none
 }
 
@@ -118,18 +145,42 @@ fn find_one_missing(
   listed: [Symmetry],
   positions: Map<Operation, Size>,
 ) -> Product? {
-  proved require every _, at in positions { at < listed.size }
+  proved require are_positions(centering, listed, positions, listed.size)
+  claim if result is some(product) { is_lacked(centering, listed, product) }
+  claim if result is none and suits_centering(centering, listed) { has_products(centering, listed) }
 
   var is_cleared = List.filled(listed.size, false)
   for first in 0..listed.size {
+    invariant is_cleared.size == listed.size
+    invariant if suits_centering(centering, listed) {
+      all_stay_within(centering, listed, is_cleared)
+    }
+
+    invariant every i in 0..first { is_cleared[i] }
+
     if is_cleared[first] { continue }
     is_cleared[first] = true
     for second in 0..listed.size {
+      invariant is_cleared.size == listed.size
+      invariant if suits_centering(centering, listed)
+          and stays_within(centering, listed, listed[first]) {
+        all_stay_within(centering, listed, is_cleared)
+      }
+
+      invariant every i in 0..=first { is_cleared[i] }
+      invariant every i in 0..second {
+        is_present(centering, listed, compose(listed[i], listed[first]))
+      }
+
       operation = compose(listed[second], listed[first])
+      proof finds_position(centering, listed, positions, operation)
       at = positions.get(class_of(centering, operation))
         else return Product { operation, second, first }
+      proof product_stays_within(centering, listed, listed[second], listed[first], listed[at])
       if is_cleared[second] { is_cleared[at] = true }
     }
+
+    prove stays_within(centering, listed, listed[first])
   }
 
   none

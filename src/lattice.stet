@@ -70,16 +70,46 @@ pub fn find_open_pair(listed: [Translation]) -> (Translation, Translation)? {
   // their sum. So each vector that's tried about doubles the number that needn't be.
   vectors = with_zero(listed)
   var cleared = Set<Translation>()
-  for b in listed {
+  for i, b in listed {
+    invariant every c in cleared { stays_within(vectors, c) }
+    invariant every k in 0..i { cleared.has(listed[k]) }
+
     if cleared.has(b) { continue }
     cleared.add(b)
-    for a in listed {
+    for j, a in listed {
+      invariant if stays_within(vectors, b) {
+        every c in cleared { stays_within(vectors, c) }
+      }
+
+      invariant every k in 0..=i { cleared.has(listed[k]) }
+      invariant every k in 0..j { vectors.has(listed[k].plus(b)) }
+
       if not vectors.has(a.plus(b)) { return (a, b) }
+      proof sum_stays_within(vectors, a, b)
       if cleared.has(a) { cleared.add(a.plus(b)) }
     }
+
+    prove no_translation.plus(b) == b
+    prove stays_within(vectors, b)
+  }
+
+  prove every b in vectors { stays_within(vectors, b) } by {
+    prove every a: Translation { a.plus(no_translation) == a }
   }
 
   none
+}
+
+spec fn stays_within(vectors: Set<Translation>, b: Translation) -> Bool {
+  every a in vectors { vectors.has(a.plus(b)) }
+}
+
+proof fn sum_stays_within(vectors: Set<Translation>, a: Translation, b: Translation) {
+  claim if stays_within(vectors, a) and stays_within(vectors, b) {
+    stays_within(vectors, a.plus(b))
+  }
+
+  prove every c in vectors { c.plus(a.plus(b)) == c.plus(a).plus(b) }
 }
 
 fn missing_sums_of(vectors: Set<Translation>) -> Set<Translation> {

@@ -48,8 +48,28 @@ pub fn find_endless(listed: [Symmetry]) -> List<Endless> {
 
 // Returns the position at which each matrix first appears.
 fn first_of_each_matrix(listed: [Symmetry]) -> List<Size> {
+  claim every at in result { at < listed.size }
+  claim every j in 0..result.size {
+    every i in 0..j { result[i] < result[j] }
+  }
+
+  claim every operation in listed {
+    any at in result { listed[at].matrix == operation.matrix }
+  }
+
   var seen = Set<Matrix>(), firsts = List<Size>()
   for at, operation in listed {
+    invariant every first in firsts { first < at }
+    invariant every j in 0..firsts.size {
+      every i in 0..j { firsts[i] < firsts[j] }
+    }
+
+    invariant every matrix in seen {
+      any first in firsts { listed[first].matrix == matrix }
+    }
+
+    invariant every i in 0..at { seen.has(listed[i].matrix) }
+
     if not seen.has(operation.matrix) {
       seen.add(operation.matrix)
       firsts.push(at)

@@ -41,3 +41,34 @@ proof fn cramers_rule(row: Vector, m: SmallMatrix) {
 spec fn volume(a: Vector, b: Vector, c: Vector) -> Int {
   a.x * (b.y * c.z - b.z * c.y) - a.y * (b.x * c.z - b.z * c.x) + a.z * (b.x * c.y - b.y * c.x)
 }
+
+pub proof fn composition_associates(a: Symmetry, b: Symmetry, c: Symmetry) {
+  require is_symmetry(compose(a, b)), is_symmetry(compose(b, c))
+  claim compose(compose(a, b), c) == compose(a, compose(b, c))
+
+  rows_associate(a.matrix.x, b, c)
+  rows_associate(a.matrix.y, b, c)
+  rows_associate(a.matrix.z, b, c)
+  rotation_is_linear(a.matrix, rotate(b.matrix, c.translation), b.translation)
+  prove rotate(compose(a, b).matrix, c.translation)
+    == rotate(a.matrix, rotate(b.matrix, c.translation))
+  prove compose(compose(a, b), c).matrix == compose(a, compose(b, c)).matrix
+  sums_associate(
+    rotate(a.matrix, rotate(b.matrix, c.translation)),
+    rotate(a.matrix, b.translation),
+    a.translation,
+  )
+  prove compose(compose(a, b), c).translation == compose(a, compose(b, c)).translation
+}
+
+proof fn rows_associate(row: Vector, b: Symmetry, c: Symmetry) {
+  require is_small(row), is_small(row_times(row, b.matrix)), is_symmetry(compose(b, c))
+  claim row_times(row_times(row, b.matrix), c.matrix) == row_times(row, compose(b, c).matrix)
+  claim (dot(row_times(row, b.matrix), c.translation) - dot(row, rotate(b.matrix, c.translation)))
+      % 12
+    == 0
+}
+
+proof fn sums_associate(r: Translation, s: Translation, t: Translation) {
+  claim r.plus(s).plus(t) == r.plus(s.plus(t))
+}

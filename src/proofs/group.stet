@@ -129,3 +129,100 @@ proof fn cancels(centering: Centering, a: Symmetry, b: Symmetry, first: Symmetry
       == a.translation.minus(b.translation)
   }
 }
+
+spec fn suits_centering(centering: Centering, listed: [Symmetry]) -> Bool {
+  every operation in listed { fits_centering(centering, listed, operation) }
+}
+
+// `positions` has the class of each operation before `end`, and no others.
+spec fn are_positions(
+  centering: Centering,
+  listed: [Symmetry],
+  positions: Map<Operation, Size>,
+  end: Int,
+) -> Bool {
+  0 <= end <= listed.size
+    and (every at in 0..end { positions.get(class_of(centering, listed[at])) == some(at) })
+    and every class, at in positions { at < end and class_of(centering, listed[at]) == class }
+}
+
+proof fn finds_position(
+  centering: Centering,
+  listed: [Symmetry],
+  positions: Map<Operation, Size>,
+  operation: Operation,
+) {
+  require are_positions(centering, listed, positions, listed.size)
+  claim positions.has(class_of(centering, operation)) == is_present(centering, listed, operation)
+  claim if positions.get(class_of(centering, operation)) is some(at) {
+    at < listed.size and are_alike(centering, operation, listed[at])
+  }
+
+  prove every other in listed {
+    (class_of(centering, operation) == class_of(centering, other))
+      == are_alike(centering, operation, other)
+  } by {
+    classes_match(centering, operation, other)
+  }
+}
+
+// Multiplying by `first` never leads out of the list.
+spec fn stays_within(centering: Centering, listed: [Symmetry], first: Symmetry) -> Bool {
+  every second in listed { is_present(centering, listed, compose(second, first)) }
+}
+
+spec fn all_stay_within(centering: Centering, listed: [Symmetry], is_cleared: [Bool]) -> Bool {
+  is_cleared.size == listed.size and every at in 0..listed.size {
+    if is_cleared[at] { stays_within(centering, listed, listed[at]) }
+  }
+}
+
+proof fn product_stays_within(
+  centering: Centering,
+  listed: [Symmetry],
+  b: Symmetry,
+  c: Symmetry,
+  product: Symmetry,
+) {
+  require are_alike(centering, compose(b, c), product)
+  claim if suits_centering(centering, listed)
+      and stays_within(centering, listed, b)
+      and stays_within(centering, listed, c) {
+    stays_within(centering, listed, product)
+  }
+
+  if suits_centering(centering, listed)
+      and stays_within(centering, listed, b)
+      and stays_within(centering, listed, c) {
+    prove every a in listed { is_present(centering, listed, compose(a, product)) } by {
+      spec vector = product.translation.minus(compose(b, c).translation)
+      classes_match(centering, compose(b, c), product)
+      classes_match(centering, product, compose(b, c))
+      alike_by_difference(centering, product, compose(b, c))
+      spec shifted = listed_like(centering, listed, after_shift(a, vector))
+      shift_moves_across(a, product, compose(b, c))
+      cancels(centering, after_shift(a, vector), shifted, compose(b, c))
+      three_stay_within(centering, listed, shifted, b, c)
+      spec like = listed_like(centering, listed, compose(shifted, compose(b, c)))
+      alike_in_turn(centering, compose(a, product), compose(shifted, compose(b, c)), like)
+    }
+  }
+}
+
+proof fn three_stay_within(
+  centering: Centering,
+  listed: [Symmetry],
+  a: Symmetry,
+  b: Symmetry,
+  c: Symmetry,
+) {
+  require is_present(centering, listed, compose(a, b)), stays_within(centering, listed, c)
+  require Symmetry.of(compose(b, c)) is not none
+  claim is_present(centering, listed, compose(a, compose(b, c)))
+
+  spec ab = listed_like(centering, listed, compose(a, b))
+  spec abc = listed_like(centering, listed, compose(ab, c))
+  operations.composition_associates(a, b, c)
+  cancels(centering, compose(a, b), ab, c)
+  alike_in_turn(centering, compose(compose(a, b), c), compose(ab, c), abc)
+}
