@@ -1,10 +1,12 @@
 // Finds the ways to make a list a group by changing, adding or deleting one line.
-import ./closure { Product }
+import ./closure { Product, are_alike, is_present }
 import ./groups
 import ./lattice { Centering }
 import ./lists { CenteringLine, Entry, Listing }
 import ./operations { Operation, Symmetry }
 import ./translations { Translation, no_translation }
+
+part proofs/fixing
 
 // What a line may hold.
 pub type Item = operation(Symmetry) | centering(Translation)
@@ -23,8 +25,11 @@ data Flaw { lines: List<Int> = [], missing: Item? = none }
 // adding it instead gives a list with a flaw that involves that line, or else a group that can
 // spare it.
 pub fn find(listing: Listing, named: Operation?) -> List<Fix> {
+  proved require lists.has_distinct_numbers(listing)
+  claim every fix in result { mends(listing, fix) }
+
   flaw = find_flaw(listing) else return []
-  (needed, spare) = split_centering(listing)
+  spare = spare_vectors(listing.vectors())
   var fixes = List<Fix>(), suspects = Set.of(flaw.lines)
   addition = if named is some(product) { item_of(product) } else { flaw.missing }
   if addition is some(item) {
@@ -34,36 +39,49 @@ pub fn find(listing: Listing, named: Operation?) -> List<Fix> {
       // Removing a spare line changes nothing, so what can be added can also take its place.
       fixes.push(:add(item))
       form = closest_form(listing, none, item)
-      fixes.append(spare.map(line_number => Fix.change(line_number, form)))
+      proof any_form_will_do(all_vectors(listing), all_operations(listing), form, item)
+      for line in listing.centering_lines {
+        invariant every fix in fixes { mends(listing, fix) }
+
+        if not spare.has(line.vector) { continue }
+        proof spare_line_will_do(listing, line, form)
+        fixes.push(:change(line.line_number, form))
+      }
     }
   }
 
   // A subgroup's size divides the group's. So of the other lines, a group can only spare one of two
   // operations, or its only centering vector. Dropping that vector may also mend any other flaw.
-  lines = listing.entries
-      .map(entry => entry.line_number)
-      .filter(line_number => listing.entries.size <= 2 or suspects.has(line_number))
-    + needed.filter(line_number => needed.size == 1 or suspects.has(line_number))
-  fixes.append(lines.filter_map(line_number => fix_line(listing, line_number)))
+  operation_lines = listing.entries.map(entry => entry.line_number)
+  vector_lines =
+    listing.centering_lines.filter(line => not spare.has(line.vector)).map(line => line.line_number)
+  if operation_lines.size <= 2 { suspects.extend(operation_lines) }
+  if vector_lines.size == 1 { suspects.extend(vector_lines) }
+  for line_number in operation_lines + vector_lines {
+    invariant every fix in fixes { mends(listing, fix) }
+
+    if suspects.has(line_number) and fix_line(listing, line_number) is some(fix) { fixes.push(fix) }
+  }
+
   fixes.sorted_by(fix => place_of(fix))
 }
 
-// Returns the numbers of the centering lines that count, and of those that could be left out
-// because they're 0,0,0 or another line has the same vector.
-fn split_centering(listing: Listing) -> (List<Int>, List<Int>) {
-  var counts = Map.of_pairs([(no_translation, 1)])
-  for line in listing.centering_lines { counts.increment(line.vector) }
+// Returns the vectors that any one line could do without: 0,0,0, and those that are repeated.
+fn spare_vectors(vectors: [Translation]) -> Set<Translation> {
+  claim every vector in result { is_spare(vectors, vector) }
 
-  var needed = List<Int>(), spare = List<Int>()
-  for line in listing.centering_lines {
-    if counts[line.vector] == 1 {
-      needed.push(line.line_number)
-    } else {
-      spare.push(line.line_number)
+  var seen = Set<Translation>(), spare = Set.of([no_translation])
+  for at, vector in vectors {
+    invariant every earlier in seen {
+      any j in 0..at { vectors[j] == earlier }
     }
+
+    invariant every other in spare { is_spare(vectors, other) }
+
+    if seen.has(vector) { spare.add(vector) } else { seen.add(vector) }
   }
 
-  (needed, spare)
+  spare
 }
 
 table place_of(fix: Fix) -> (Int, Int) {
@@ -74,6 +92,8 @@ table place_of(fix: Fix) -> (Int, Int) {
 
 // A line has at most one fix, since a list that's one line short of a group lacks only that line.
 fn fix_line(listing: Listing, line_number: Int) -> Fix? {
+  claim if result is some(fix) { mends(listing, fix) }
+
   rest = without_line(listing, line_number)
   flaw = find_flaw(rest) else return :delete(line_number)
   typed = listing.entries.first_where(entry => entry.line_number == line_number)?.operation
@@ -82,6 +102,8 @@ fn fix_line(listing: Listing, line_number: Int) -> Fix? {
 }
 
 fn find_flaw(listing: Listing) -> Flaw? {
+  claim if result is none { is_group(all_vectors(listing), all_operations(listing)) }
+
   (vectors, listed) = (listing.vectors(), listing.operations())
   if lattice.find_open_pair(vectors) is some((a, b)) {
     lines = listing.centering_lines.filter(line => line.vector == a or line.vector == b)
@@ -91,7 +113,12 @@ fn find_flaw(listing: Listing) -> Flaw? {
   if listed.is_empty() { return Flaw {} }
   centering = Centering(vectors) catch _ { panic("no sum is missing") }
   numbers = listing.entries.map(entry => entry.line_number)
-  match try groups.find_flaw(centering, listed) {
+  flaw = groups.find_flaw(centering, listed) else {
+    proof any_centering_will_do(vectors, centering, listed)
+    return none
+  }
+
+  match flaw {
     :duplicates(i, j) => Flaw { lines: [numbers[i], numbers[j]] }
     :missing(Product { operation, second, first }) => Flaw {
       lines: [numbers[second], numbers[first]],
@@ -107,10 +134,15 @@ fn item_of(product: Operation) -> Item? { :operation(try Symmetry.of(product)) }
 // Of an operation's forms, returns the one that keeps the most of `typed`, which it replaces, and
 // then has the smallest translation.
 fn closest_form(listing: Listing, typed: Symmetry?, item: Item) -> Item {
+  claim is_form_of(all_vectors(listing), result, item)
+
   :operation(operation) = item else return item
   var closest = operation
   for line in listing.centering_lines {
+    invariant is_form_of(all_vectors(listing), :operation(closest), item)
+
     form = Operation { ..operation, translation: operation.translation.plus(line.vector) }
+    prove form.translation.minus(operation.translation) == line.vector
     if distance(typed, form) < distance(typed, closest) { closest = form }
   }
 
@@ -146,6 +178,16 @@ fn without_line(listing: Listing, line_number: Int) -> Listing {
 const new_line = 0
 
 fn with_item(take listing: Listing, item: Item) -> Listing {
+  claim if item is :operation(operation) {
+    all_operations(result) == all_operations(listing) + [operation]
+      and all_vectors(result) == all_vectors(listing)
+  }
+
+  claim if item is :centering(vector) {
+    all_vectors(result) == all_vectors(listing) + [vector]
+      and all_operations(result) == all_operations(listing)
+  }
+
   var longer = listing
   match item {
     :operation(operation) => longer.entries.push(Entry { line_number: new_line, operation })

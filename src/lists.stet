@@ -43,6 +43,7 @@ pub fn parse(contents: [u8]) -> Listing {
   }
 
   claim is_in_order(result)
+  claim has_distinct_numbers(result)
 
   text = text_of(contents)
   var listing = Listing {}
@@ -58,6 +59,7 @@ pub fn parse(contents: [u8]) -> Listing {
         and read_line(lines[kept.line_number - 1]) == :centering(kept.vector)
     }
 
+    invariant has_distinct_numbers(listing)
     invariant every bad in listing.bad_lines {
       1 <= bad.line_number <= index and read_line(lines[bad.line_number - 1]) == :bad(bad.mistake)
     }
@@ -87,6 +89,14 @@ spec fn has_line(listing: Listing, line_number: Int, line: Line) -> Bool {
       bad.line_number == line_number and bad.mistake == mistake
     }
   }
+}
+
+// A centering line's number is no other line's.
+pub spec fn has_distinct_numbers(listing: Listing) -> Bool {
+  listing.centering_lines.all_distinct(line => line.line_number)
+    and every line in listing.centering_lines {
+      every entry in listing.entries { entry.line_number != line.line_number }
+    }
 }
 
 spec fn is_in_order(listing: Listing) -> Bool {

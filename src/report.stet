@@ -68,6 +68,15 @@ pub fn check(contents: [u8]) -> Report {
     }
   }
 
+  // Each fix that's offered leaves a list that's called a group.
+  claim if result is :problems(_, offers) {
+    (offers.is_empty() or listing.bad_lines.is_empty()) and are_fixes(listing, offers)
+  }
+
+  claim if listing.bad_lines.is_empty() and fixes.is_group(listing.vectors(), listed) {
+    result is :group(_, _)
+  }
+
   parsed = lists.parse(contents)
   Listing { entries, bad_lines, .. } = parsed
 
@@ -146,7 +155,16 @@ fn describe_missing(entries: [Entry], product: Product) -> Text {
   "missing: {operation_text(product.operation)}  # line {first}, then line {second}"
 }
 
+spec fn are_fixes(listing: Listing, offers: [Text]) -> Bool {
+  every offer in offers {
+    any fix: Fix { fixes.mends(listing, fix) and offer == describe_fix(fix) }
+  }
+}
+
 fn describe_fixes(listing: Listing, named: Operation?) -> List<Text> {
+  proved require lists.has_distinct_numbers(listing)
+  claim are_fixes(listing, result)
+
   fixes.find(listing, named).map(fix => describe_fix(fix))
 }
 

@@ -108,7 +108,7 @@ proof fn alike_in_turn(centering: Centering, a: Operation, b: Operation, c: Oper
   classes_match(centering, b, c)
 }
 
-proof fn alike_by_difference(centering: Centering, a: Operation, b: Operation) {
+pub proof fn alike_by_difference(centering: Centering, a: Operation, b: Operation) {
   claim are_alike(centering, a, b)
     == (a.matrix == b.matrix and centering.vectors.has(a.translation.minus(b.translation)))
 }
