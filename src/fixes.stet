@@ -58,8 +58,6 @@ pub fn find(listing: Listing, named: Operation?) -> List<Fix> {
   if operation_lines.size <= 2 { suspects.extend(operation_lines) }
   if vector_lines.size == 1 { suspects.extend(vector_lines) }
   for line_number in operation_lines + vector_lines {
-    invariant every fix in fixes { mends(listing, fix) }
-
     if suspects.has(line_number) and fix_line(listing, line_number) is some(fix) { fixes.push(fix) }
   }
 
@@ -75,8 +73,6 @@ fn spare_vectors(vectors: [Translation]) -> Set<Translation> {
     invariant every earlier in seen {
       any j in 0..at { vectors[j] == earlier }
     }
-
-    invariant every other in spare { is_spare(vectors, other) }
 
     if seen.has(vector) { spare.add(vector) } else { seen.add(vector) }
   }
@@ -139,10 +135,7 @@ fn closest_form(listing: Listing, typed: Symmetry?, item: Item) -> Item {
   :operation(operation) = item else return item
   var closest = operation
   for line in listing.centering_lines {
-    invariant is_form_of(all_vectors(listing), :operation(closest), item)
-
     form = Operation { ..operation, translation: operation.translation.plus(line.vector) }
-    prove form.translation.minus(operation.translation) == line.vector
     if distance(typed, form) < distance(typed, closest) { closest = form }
   }
 

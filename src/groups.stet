@@ -124,12 +124,6 @@ pub fn find_flaw(centering: Centering, listed: [Symmetry]) -> Flaw? {
     positions[class] = at
   }
 
-  prove every i in 0..listed.size {
-    every j in 0..i { not are_alike(centering, listed[i], listed[j]) }
-  } by {
-    classes_match(centering, listed[i], listed[j])
-  }
-
   if find_one_missing(centering, listed, positions) is some(product) { return :missing(product) }
   if find_misfits(centering, listed).first() is some(misfit) { return :misfit(misfit.at) }
   proof closed_with_centering(centering, listed)
@@ -151,7 +145,6 @@ fn find_one_missing(
 
   var is_cleared = List.filled(listed.size, false)
   for first in 0..listed.size {
-    invariant is_cleared.size == listed.size
     invariant if suits_centering(centering, listed) {
       all_stay_within(centering, listed, is_cleared)
     }
@@ -161,13 +154,11 @@ fn find_one_missing(
     if is_cleared[first] { continue }
     is_cleared[first] = true
     for second in 0..listed.size {
-      invariant is_cleared.size == listed.size
       invariant if suits_centering(centering, listed)
           and stays_within(centering, listed, listed[first]) {
         all_stay_within(centering, listed, is_cleared)
       }
 
-      invariant every i in 0..=first { is_cleared[i] }
       invariant every i in 0..second {
         is_present(centering, listed, compose(listed[i], listed[first]))
       }
@@ -179,8 +170,6 @@ fn find_one_missing(
       proof product_stays_within(centering, listed, listed[second], listed[first], listed[at])
       if is_cleared[second] { is_cleared[at] = true }
     }
-
-    prove stays_within(centering, listed, listed[first])
   }
 
   none

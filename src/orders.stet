@@ -84,11 +84,6 @@ pub fn find_endless(listed: [Symmetry]) -> List<Endless> {
     spec i = firsts.find_where(at => listed[at].matrix == a.matrix) else never
     spec j = firsts.find_where(at => listed[at].matrix == b.matrix) else never
     prove i == j or can_pair(a.matrix, b.matrix) or can_pair(b.matrix, a.matrix)
-    prove not is_endless(a)
-    matrix_keeps_volume(a)
-    matrix_keeps_volume(b)
-    matrix_of_product(a, b)
-    other_products_come_back(square_of(a.matrix), square_of(b.matrix))
     other_products_come_back(square_of(b.matrix), square_of(a.matrix))
   }
 
@@ -111,15 +106,10 @@ fn first_of_each_matrix(listed: [Symmetry]) -> List<Size> {
   var seen = Set<Matrix>(), firsts = List<Size>()
   for at, operation in listed {
     invariant every first in firsts { first < at }
-    invariant every j in 0..firsts.size {
-      every i in 0..j { firsts[i] < firsts[j] }
-    }
 
     invariant every matrix in seen {
       any first in firsts { listed[first].matrix == matrix }
     }
-
-    invariant every i in 0..at { seen.has(listed[i].matrix) }
 
     if not seen.has(operation.matrix) {
       seen.add(operation.matrix)
@@ -145,8 +135,6 @@ fn has_finite_order(m: WideMatrix) -> Bool {
     + (i128(m.y.x) * m.z.y - i128(m.y.y) * m.z.x) * m.x.z
 
   trace = m.x.x + m.y.y + m.z.z
-  prove character(square_of(m))
-    == Character { trace, minors: minor_x + minor_y + minor_z, determinant }
   rotation_trace = if determinant < 0 { -trace } else { trace }
   (0 <= rotation_trace <= 2 and minor_x + minor_y + minor_z == rotation_trace) or is_own_inverse(m)
 }

@@ -52,13 +52,11 @@ pub proof fn composition_associates(a: Symmetry, b: Symmetry, c: Symmetry) {
   rotation_is_linear(a.matrix, rotate(b.matrix, c.translation), b.translation)
   prove rotate(compose(a, b).matrix, c.translation)
     == rotate(a.matrix, rotate(b.matrix, c.translation))
-  prove compose(compose(a, b), c).matrix == compose(a, compose(b, c)).matrix
   sums_associate(
     rotate(a.matrix, rotate(b.matrix, c.translation)),
     rotate(a.matrix, b.translation),
     a.translation,
   )
-  prove compose(compose(a, b), c).translation == compose(a, compose(b, c)).translation
 }
 
 proof fn rows_associate(row: Vector, b: Symmetry, c: Symmetry) {

@@ -68,7 +68,6 @@ proof fn any_centering_will_do(vectors: [Translation], centering: Centering, lis
       every b: Operation { are_alike(centering, a, b) == are_alike(other, a, b) }
     } by {
       groups.alike_by_difference(centering, a, b)
-      groups.alike_by_difference(other, a, b)
     }
 
     prove every a: Operation {
@@ -93,7 +92,6 @@ proof fn any_form_will_do(vectors: [Translation], listed: [Symmetry], form: Item
     prove every centering: Centering {
       if is_centering_of(vectors, centering) { passes(centering, listed + [a]) }
     } by {
-      groups.alike_by_difference(centering, a, b)
       alike_will_do(centering, listed, a, b)
     }
   }
@@ -109,23 +107,7 @@ proof fn alike_will_do(centering: Centering, listed: [Symmetry], a: Symmetry, b:
   } by {
     closure.classes_match(centering, a, b)
     closure.classes_match(centering, c, a)
-    closure.classes_match(centering, c, b)
     closure.classes_match(centering, a, c)
-    closure.classes_match(centering, b, c)
-  }
-
-  prove every c: Operation {
-    is_present(centering, listed + [a], c) == is_present(centering, listed + [b], c)
-  } by {
-    prove (listed + [a])[listed.size] == a and (listed + [b])[listed.size] == b
-  }
-
-  prove every i in 0..=listed.size {
-    every j in 0..i {
-      not are_alike(centering, (listed + [a])[i], (listed + [a])[j])
-    }
-  } by {
-    prove not are_alike(centering, (listed + [b])[i], (listed + [b])[j])
   }
 }
 
@@ -146,18 +128,6 @@ proof fn same_vectors_will_do(
 
   require is_group(some_vectors, listed)
   claim is_group(others, listed)
-
-  prove every a in others {
-    every b in others { counts_as_listed(others, a.plus(b)) }
-  } by {
-    prove a.plus(no_translation) == a and no_translation.plus(b) == b
-    prove counts_as_listed(some_vectors, a) and counts_as_listed(some_vectors, b)
-    prove counts_as_listed(some_vectors, a.plus(b))
-  }
-
-  prove every centering: Centering {
-    is_centering_of(others, centering) == is_centering_of(some_vectors, centering)
-  }
 }
 
 proof fn spare_line_will_do(listing: Listing, line: CenteringLine, item: Item) {
@@ -167,7 +137,6 @@ proof fn spare_line_will_do(listing: Listing, line: CenteringLine, item: Item) {
 
   spec before = all_vectors(listing)
   spec after = vectors_without(listing, line.line_number)
-  prove listing.entries.filter(entry => entry.line_number != line.line_number) == listing.entries
   prove every other in listing.centering_lines {
     if other.line_number != line.line_number { after.has(other.vector) }
   }

@@ -85,11 +85,7 @@ proof fn order_test_is_exact(m: Square) {
   claim comes_back(m) == (is_turn(character(m)) or times(m, m) == one())
 
   if is_turn(character(m)) { turn_comes_back(m) }
-  if times(m, m) == one() {
-    one_changes_nothing(m)
-    prove power(m, 1) == m
-    comes_back_after(m, Repeats { count: 2 })
-  }
+  if times(m, m) == one() { comes_back_after(m, Repeats { count: 2 }) }
 
   prove every repeats: Repeats {
     if repeats.count >= 1 and power(m, repeats.count) == one() {
@@ -119,9 +115,7 @@ proof fn powers_add(m: Square, i: Int, j: Int) {
   require i >= 0, j >= 0
   claim power(m, i + j) == times(power(m, i), power(m, j))
 
-  if j == 0 {
-    one_changes_nothing(power(m, i))
-  } else {
+  if j > 0 {
     powers_add(m, i, j - 1)
     times_associates(power(m, i), power(m, j - 1), m)
   }
@@ -134,7 +128,6 @@ proof fn powers_of_square(m: Square, n: Int) {
   if n > 0 {
     powers_of_square(m, n - 1)
     times_associates(power(m, 2 * n - 2), m, m)
-    prove power(m, 2 * n - 1) == times(power(m, 2 * n - 2), m)
   }
 }
 
@@ -144,7 +137,6 @@ proof fn square_comes_back(m: Square, n: Int) {
 
   powers_of_square(m, n)
   powers_add(m, n, n)
-  one_changes_nothing(one())
 }
 
 // By the Cayley-Hamilton theorem, each power of m is a mix of the identity, m and its square.
@@ -198,17 +190,11 @@ proof fn turn_comes_back(m: Square) {
 
   twelfth_mix_of_turn(character(m))
   power_is_mixed(m, 12)
-  power_is_mixed(m, 0)
-  comes_back_after(m, Repeats { count: 12 })
 }
 
 proof fn twelfth_mix_of_turn(c: Character) {
   require c.determinant is 1 | -1, is_turn(c)
-  claim mix_for(c, 12) == mix_for(c, 0) by {
-    cases c.determinant == 1
-    cases c.minors
-    unfold mix_for(c, 12) 13
-  }
+  claim mix_for(c, 12) == mix_for(c, 0) by { cases c.minors }
 }
 
 // The powers of a matrix that comes back have only so many characters. But once a character's
@@ -228,8 +214,6 @@ proof fn character_of_square(m: Square) { claim character(times(m, m)) == square
 proof fn squaring_raises(c: Character) {
   require c.determinant is 1 | -1, height(c) >= 4
   claim height(squared(c)) > height(c) and squared(c).determinant == 1
-
-  prove height(c) * height(c) >= 4 * height(c)
 }
 
 spec fn greatest_height(m: Square, n: Int) -> Int {
@@ -250,7 +234,6 @@ proof fn heights_are_bounded(m: Square, n: Int, k: Int) {
   if k >= n {
     heights_are_bounded(m, n, k - n)
     powers_add(m, k - n, n)
-    one_changes_nothing(power(m, k - n))
   }
 }
 
@@ -274,8 +257,6 @@ proof fn square_is_low_too(m: Square, n: Int) {
   claim height(character(m)) <= 3 and character(times(m, m)) == squared(character(m))
   claim power(times(m, m), n) == one() and keeps_volume(times(m, m))
 
-  one_changes_nothing(m)
-  prove power(m, 1) == m
   heights_are_low(m, n, 1)
   character_of_square(m)
   square_comes_back(m, n)
@@ -287,11 +268,7 @@ proof fn low_characters(c: Character) {
   require c.determinant is 1 | -1, -3 <= c.trace <= 3, -3 <= c.minors <= 3
   require height(squared(c)) <= 3, height(squared(squared(c))) <= 3
   require height(squared(squared(squared(c)))) <= 3
-  claim is_turn(c) or squared(c) == character_of_one() by {
-    cases c.determinant == 1
-    cases c.trace
-    cases c.minors
-  }
+  claim is_turn(c) or squared(c) == character_of_one()
 }
 
 proof fn nothing_else_comes_back(m: Square, n: Int) {
@@ -351,8 +328,9 @@ proof fn entry_stays(mix: Mix, n: Int, a: Int, b: Int, c: Int) {
 
   claim a == b
 
+  // Subtracting the two equations shows that the entry changes by the same amount at each repeat.
+  // After n repeats it's back, so that amount is nothing.
   prove n * (c - 2 * b + a) == 0
-  prove c == 2 * b - a
   prove n * (b - a) == 0
 }
 
@@ -360,10 +338,7 @@ proof fn matrix_of_product(a: Symmetry, b: Symmetry) {
   claim square_of(compose(a, b).matrix) == times(square_of(a.matrix), square_of(b.matrix))
   claim keeps_volume(square_of(compose(a, b).matrix))
 
-  matrix_keeps_volume(a)
-  matrix_keeps_volume(b)
   determinants_multiply(square_of(a.matrix), square_of(b.matrix))
-  prove square_of(compose(a, b).matrix) == times(square_of(a.matrix), square_of(b.matrix))
 }
 
 proof fn matrix_keeps_volume(a: Symmetry) { claim keeps_volume(square_of(a.matrix)) }
@@ -378,16 +353,13 @@ proof fn other_products_come_back(a: Square, b: Square) {
     if repeats.count >= 1 and power(a, repeats.count) == one() { comes_back(times(a, a)) }
   } by {
     square_comes_back(a, repeats.count)
-    comes_back_after(times(a, a), repeats)
   }
 
   prove every repeats: Repeats {
     if repeats.count >= 1 and power(times(a, b), repeats.count) == one() { comes_back(times(b, a)) }
   } by {
     powers_swap(a, b, repeats.count)
-    one_changes_nothing(b)
     only_one_changes_nothing(power(times(b, a), repeats.count), b)
-    comes_back_after(times(b, a), repeats)
   }
 }
 
@@ -395,11 +367,9 @@ proof fn powers_swap(a: Square, b: Square, n: Int) {
   require n >= 0
   claim times(power(times(b, a), n), b) == times(b, power(times(a, b), n))
 
-  one_changes_nothing(b)
   if n > 0 {
     powers_swap(a, b, n - 1)
     times_associates(power(times(b, a), n - 1), times(b, a), b)
-    times_associates(b, a, b)
     times_associates(power(times(b, a), n - 1), b, times(a, b))
     times_associates(b, power(times(a, b), n - 1), times(a, b))
   }
@@ -418,12 +388,9 @@ proof fn only_one_changes_nothing(a: Square, b: Square) {
 
   spec inverse = mixed(mix, b)
   cayley_hamilton(b, mix)
-  prove next_mix(c, mix) == mix_for(c, 0) by { cases c.determinant == 1 }
-  power_is_mixed(b, 0)
   mix_commutes(b, mix)
   prove times(b, inverse) == one()
   times_associates(a, b, inverse)
-  one_changes_nothing(a)
 }
 
 proof fn mix_commutes(m: Square, mix: Mix) {
