@@ -1,7 +1,12 @@
 # Notes
 
 ## Open questions
-None. The eight that the owner has settled are at the end.
+- **Does "three times as long as before" cover a list that lacks a centering sum?** Its operations
+  used to go unchecked, so thousands took 2 to 10 ms. They now have to be checked, which adds about
+  5 ms. Two contrived kinds take about 0.2 s: 3,000 different matrices with no endless pair, and
+  hundreds of centering vectors that the rotations don't map onto one another. Both were left so.
+
+The eight questions that the owner has settled are at the end.
 
 ## Rules that must always hold
 1. Reducing a translation leaves each component from 0 to 11 twelfths, and moves it by whole cells
