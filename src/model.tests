@@ -201,8 +201,14 @@ fn is_closed_with_identity(vectors: [Twelfths], listed: [Rows]) -> Bool {
     and all.all(a => all.all(b => all.any(rows => is_alike([], rows, times(a, b)))))
 }
 
+fn has_duplicates(vectors: [Twelfths], listed: [Rows]) -> Bool {
+  listed.any(a => listed.count(b => is_alike(vectors, a, b)) > 1)
+}
+
+fn without_repeats(vectors: [Twelfths]) -> List<Twelfths> { Set.of(vectors).keys() }
+
 fn is_group(vectors: [Twelfths], listed: [Rows]) -> Bool {
-  listed.all(a => listed.count(b => is_alike(vectors, a, b)) == 1)
+  not has_duplicates(vectors, listed)
     and missing_sums(vectors).is_empty()
     and is_closed_with_identity(vectors, listed)
 }
@@ -210,6 +216,9 @@ fn is_group(vectors: [Twelfths], listed: [Rows]) -> Bool {
 // Returns those of the vectors and products named as missing that would make the list a group.
 // `form` chooses how to write a product.
 fn completions(vectors: [Twelfths], listed: [Rows], form: fn(Rows) -> Rows) -> List<Text> {
+  // No added line can get rid of duplicates. Stopping here keeps long generated lists quick.
+  if has_duplicates(vectors, listed) { return [] }
+
   var found = List<Text>()
   if not missing_sums(vectors).is_empty() {
     for a in vectors {
@@ -261,6 +270,7 @@ fn expected_fixes(vectors: [Twelfths], listed: [Rows]) -> List<Text> {
       other_vectors.remove(at - listed.size).map(twelfths => fraction(twelfths))
     }
 
+    other_vectors = without_repeats(other_vectors)
     for text in completions(
       other_vectors,
       others,
@@ -272,7 +282,9 @@ fn expected_fixes(vectors: [Twelfths], listed: [Rows]) -> List<Text> {
     if is_group(other_vectors, others) { deletes.push("delete line {at + 1}") }
   }
 
-  changes + completions(vectors, listed, rows => rows).map(text => "add {text}") + deletes
+  changes
+    + completions(without_repeats(vectors), listed, rows => rows).map(text => "add {text}")
+    + deletes
 }
 
 fn expected_report(vectors: [Twelfths], listed: [Rows]) -> Report {
