@@ -1,12 +1,14 @@
 # Notes
 
 ## Open questions
-- **Does "three times as long as before" cover a list that lacks a centering sum?** Its operations
-  used to go unchecked, so thousands took 2 to 10 ms. They now have to be checked, which adds about
-  5 ms. Two contrived kinds take about 0.2 s: 3,000 different matrices with no endless pair, and
-  hundreds of centering vectors that the rotations don't map onto one another. Both were left so.
+- **May `0.33333` be read as 1/3?** Programs print thirds, sixths and twelfths rounded, since no
+  decimal equals them. The ticket on decimals wants such programs' lines pasted in, but rule 5 says
+  that a line is never rounded, and the ticket doesn't lift it. So these are refused, with
+  `a translation has to be a whole number of twelfths`, and **a list with thirds or sixths, as many
+  trigonal and hexagonal ones have, still needs those typed as fractions.** To accept them, rule 5
+  needs an exception that says how close is close enough: `0.33333`, `0.333`, `0.33` or `0.3`?
 
-The eight questions that the owner has settled are at the end.
+The questions that the owner has settled are at the end.
 
 ## Rules that must always hold
 1. Reducing a translation leaves each component from 0 to 11 twelfths, and moves it by whole cells
@@ -25,6 +27,7 @@ The eight questions that the owner has settled are at the end.
    three kinds (change, add and delete) is left out.
 9. I'm told that lines can't be in a group only if that's so, and I'm never told to add an operation
    that can't be in one.
+10. Writing a translation as a decimal in place of its fraction doesn't change my list's report.
 
 ## Other rules
 - A file with lines that can't be read gets a report of all those lines, and no other checks.
@@ -36,7 +39,14 @@ The eight questions that the owner has settled are at the end.
   smallest translation.
 - A file whose check runs out of memory is reported as such, with none of its findings, and the other
   files are still checked. The limit is the machine's or the container's memory, or `STET_MEMORY`.
-- Decimals are refused, even exact ones. So is a component that repeats a term, such as `x-x`.
+- A decimal is one or more digits with one point before, among or after them, and no spaces inside.
+  It may stand for any translation. A point anywhere else, as in `1.0x`, `1.0/2`, `1/2.0`, `0.5.0` or
+  `x+.`, gets the message that begins `expected x, y, z or a fraction`, whatever the number's value.
+- A decimal is too large when its fraction in lowest terms is. Digits after the point are never too
+  many: if they don't come to whole twelfths, that's the message.
+- A line with several mistakes is told of one: that it hasn't three components, or else the first
+  term that's wrong.
+- A component that repeats a term, such as `x-x` or `0.5+x+1/4`, is refused.
 - A coefficient is at most 1,000,000 either way, so that products and determinants are exact.
 - Listing `0,0,0` as a centering vector, or the same vector twice, isn't a problem.
 - Lines may end with LF, CR LF or CR. A byte-order mark is ignored, and a comment may hold any bytes.
@@ -73,3 +83,5 @@ The eight questions that the owner has settled are at the end.
   deleted. Its lists are reported once they can be read.
 - **A list's length isn't limited.** Other files wait for a very long one, and a report of millions of
   problems can take more memory than the limit allows a check.
+- **The times for a list that lacks a centering sum are fine as they are.** Checking its operations
+  adds about 5 ms for thousands of them, and the slowest contrived lists take about 0.2 s.
