@@ -39,7 +39,8 @@ table Sample    | text: Str                   | means: Str  | mistake: Mistake? 
   cut_short     | "x,y # ,z"                  | ""          | :not_three
   other_comment | "; x,y,z"                   | ""          | :bad_term
   misspelled    | "centring 0,0,1/2"          | ""          | :bad_term
-  bad_vector    | "centering 0.5,0,0"         | ""          | :decimal
+  decimal       | "centering 0.5,0,0"         | "1/2,0,0"   | none
+  bad_vector    | "centering 0.3,0,0"         | ""          | :not_twelfths
 }
 
 table Ending | text: Str {

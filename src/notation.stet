@@ -6,7 +6,6 @@ import ./translations { Translation, Twelfths, Vector, twelfths_per_cell }
 pub table Mistake | message: Str {
   not_three       | "expected three components with commas between them, as in -y,x-y,z+1/3"
   bad_term        | "expected x, y, z or a fraction, joined by + or -, as in x-y+1/3"
-  decimal         | "write decimals as fractions, such as 1/3"
   not_twelfths    | "a translation has to be a whole number of twelfths"
   repeated_term   | "a component can have x, y, z and a translation only once each"
   too_large       | "a number is too large"
@@ -27,6 +26,7 @@ data Term { axis: Axis?, amount: Int }
 data Component { row: Vector, twelfths: Int }
 
 const digits = ascii_set("0123456789")
+const digits_and_point = ascii_set("0123456789.")
 
 pub fn parse_operation(text: Str) -> Symmetry {
   (x, y, z) = parse_components(text)
@@ -76,31 +76,76 @@ fn parse_component(text: Str) -> Component {
 fn parse_term(edit scanner: Scanner) -> Term {
   claim if succeeds { result.amount >= 0 }
 
-  number = parse_number(edit scanner)
-  for axis in Axis.all {
-    if scanner.eat(axis.letter) or scanner.eat(axis.capital) {
-      return Term { axis, amount: number else 1 }
-    }
+  word = scanner.eat_word(digits)
+  if scanner.eat(".") {
+    return Term { axis: none, amount: parse_decimal(word, edit scanner) }
   }
+
+  number = parse_number(word)
+  if eat_axis(edit scanner) is some(axis) { return Term { axis, amount: number else 1 } }
 
   numerator = number else fail Mistake.bad_term
   denominator = if scanner.eat_token("/") {
-    parse_number(edit scanner) else fail Mistake.bad_term
+    below = scanner.eat_word(digits)
+    if scanner.eat(".") { fail Mistake.bad_term }
+    parse_number(below) else fail Mistake.bad_term
   } else {
     1
   }
 
-  scaled = numerator.checked_mul(twelfths_per_cell) else fail Mistake.too_large
-  if denominator == 0 or scaled % denominator != 0 { fail Mistake.not_twelfths }
-  Term { axis: none, amount: scaled / denominator }
+  Term { axis: none, amount: twelfths_in(numerator, denominator) }
 }
 
-// Returns none if no digit comes next.
-fn parse_number(edit scanner: Scanner) -> Int? {
+fn eat_axis(edit scanner: Scanner) -> Axis? {
+  for axis in Axis.all {
+    if scanner.eat(axis.letter) or scanner.eat(axis.capital) { return axis }
+  }
+
+  none
+}
+
+// Reads the rest of a decimal, whose whole part and point have been read, and returns its twelfths.
+fn parse_decimal(whole: Str, edit scanner: Scanner) -> Int {
+  claim if succeeds { result >= 0 }
+
+  // The form is judged before the value, so `0.3x` is told of its point and not of twelfths.
+  places = scanner.eat_while(digits)
+  if (whole.is_empty() and places.is_empty())
+      or eat_axis(edit scanner) is not none
+      or scanner.eat_token("/")
+      or not scanner.eat_word(digits_and_point).is_empty() {
+    fail Mistake.bad_term
+  }
+
+  cells = parse_number(whole) else 0
+  (part, denominator) =
+    fraction_after_point(places.trim_end_chars("0")) else fail Mistake.not_twelfths
+  numerator = i128(cells) * denominator + part
+  twelfths_in(Int.of(numerator) else fail Mistake.too_large, denominator)
+}
+
+// No other twelfths can be written exactly. Reading 0.33333 as 1/3 would be rounding it.
+table fraction_after_point(places: Str) -> (Int, Int)? {
+  ""   => (0, 1)
+  "25" => (1, 4)
+  "5"  => (1, 2)
+  "75" => (3, 4)
+  else => none
+}
+
+fn twelfths_in(numerator: Int, denominator: Int) -> Int {
+  require numerator >= 0, denominator >= 0
+  claim if succeeds { result >= 0 }
+
+  scaled = numerator.checked_mul(twelfths_per_cell) else fail Mistake.too_large
+  if denominator == 0 or scaled % denominator != 0 { fail Mistake.not_twelfths }
+  scaled / denominator
+}
+
+// Returns none if there are no digits.
+fn parse_number(word: Str) -> Int? {
   claim if succeeds and result is some(number) { number >= 0 }
 
-  word = scanner.eat_word(digits)
-  if scanner.eat(".") { fail Mistake.decimal }
   if word.is_empty() { return none }
   word.parse_digits(10) else fail Mistake.too_large
 }

@@ -24,7 +24,6 @@ test "what can't be read exactly is refused" {
   expect tidied(
     "{each("", "x+", "x y", "x--y", "xy", "2 x", "1/2x", "x/2", "x+1/", "a", "é")},y,z"
   ) fails :bad_term
-  expect tidied(each("x+0.5,y,z", "x,y,.25+z")) fails :decimal
   expect tidied(each("x+1/8,y,z", "x,y+1/5,z", "x,y,z+1/0", "x,y,z+0/0")) fails :not_twelfths
   expect tidied(each("x-x,y,z", "1/2+x+1/2,y,z")) fails :repeated_term
   expect tidied(
@@ -32,6 +31,51 @@ test "what can't be read exactly is refused" {
   ) fails :too_large
   expect tidied(each("x,y,0", "x,x,z", "2x,y,z")) fails :not_invertible
   expect parse_vector("1/2,y,0") fails :not_a_vector
+}
+
+test "a translation may be a decimal" {
+  expect tidied("-X, 0.5+Y, 0.5-Z") == "-x,y+1/2,-z+1/2"
+  expect tidied("x+0.5,y,z") == "x+1/2,y,z"
+  expect tidied("x,y,.25+z") == "x,y,z+1/4"
+  expect tidied("x - 0.75 ,y+1.,-10.250+z") == "x+1/4,y,z+3/4"
+  expect tidied("x+{"0".repeat(99)}.75{"0".repeat(99)},y-.0,z+1/3") == "x+3/4,y,z+1/3"
+  expect parse_vector("0.5, -.25, 1/3") == Translation { x: 6, y: 9, z: 4 }
+  expect tidied(each("0.5+x+1/4,y,z", "1/4+x+.5,y,z", "0.+x+0.,y,z")) fails :repeated_term
+}
+
+test "a decimal is never rounded" {
+  rounded = each("0.33333", "0.66667", ".1667", "0.08333", "0.{"3".repeat(99)}")
+  expect tidied("x,y,z+{rounded}") fails :not_twelfths
+}
+
+test "a decimal that isn't whole twelfths is refused, however near it comes" {
+  inexact = each("0.125", "0.05", "0.025", "0.5{"0".repeat(99)}1", "0.4{"9".repeat(99)}")
+  expect parse_vector("0,0,{inexact}") fails :not_twelfths
+}
+
+test "a point anywhere else is a bad term, whatever the number's value" {
+  n = each("0", "1", "5", "8", "99999999999999999999")
+  term = each(
+    "{n}.0x",
+    "0.{n}Y",
+    "{n}.z",
+    "{n}.0/2",
+    "0.{n} / 2",
+    "1/{n}.0",
+    "1/{n}.",
+    "1/.{n}",
+    "0.{n}.0",
+    "{n}..",
+    "0. {n}",
+    "0.{n} 5",
+    "0.{n} .5",
+    "0 .{n}",
+    "y.{n}",
+    ".",
+    ".y",
+  )
+  expect tidied("x+{term},y,z") fails :bad_term
+  expect parse_vector("0,0,{term}") fails :bad_term
 }
 
 type Coefficient = Int where -1000 <= it <= 1000
@@ -91,10 +135,28 @@ fn plain_term(term: Str) -> (Int, Int)? {
     }
   }
 
+  if term.cut('.') is (whole, some(places)) { return (3, try plain_decimal(whole, places)) }
+
   (above, below) = term.cut('/')
   twelfths = try (try above.trim().parse_digits(10)).checked_mul(12)
   denominator = try (below else "1").trim().parse_digits(10)
   if denominator > 0 and twelfths % denominator == 0 { (3, twelfths / denominator) } else { none }
+}
+
+// Multiplies by twelve as on paper, where the program looks the places up.
+fn plain_decimal(whole: Str, places: Str) -> Int? {
+  if whole.is_empty() and places.is_empty() { return none }
+  var carry = 0, denominator = 1
+  for digit in reverse places.bytes {
+    product = 12 * (try digit.to_digit(10)) + carry
+    if product % 10 != 0 { return none }
+    carry = product / 10
+    denominator = 12 / carry.gcd(12)
+  }
+
+  // It's too large if its fraction is.
+  twelfths = i128(try "0{whole}".parse_digits(10)) * 12 + carry
+  if twelfths * denominator > Int.max_value() { none } else { Int(twelfths) }
 }
 
 fn expect_plain_reading(text: Str) {
@@ -109,12 +171,16 @@ fn expect_plain_reading(text: Str) {
 fn expect_plain_readings(start: Str, more: Int) {
   expect_plain_reading(start)
   if more == 0 { return }
-  for character in "xY+-/.018 ".chars { expect_plain_readings("{start}{character}", more - 1) }
+  for character in "xY+-/.0158 ".chars { expect_plain_readings("{start}{character}", more - 1) }
 }
 
 test "every short component is read exactly, or is refused" {
   set_time_limit(120s)
   expect_plain_readings("", 5)
+}
+
+test "every decimal of up to four places is read exactly, or is refused" {
+  for places in 0..10_000 { expect_plain_reading("-1.{places.zero_pad(4)}") }
 }
 
 table Sign | text: Str {
@@ -124,7 +190,14 @@ table Sign | text: Str {
   absent   | ""
 }
 
-type Piece = axis(Axis) | multiple(u32, Axis) | whole(u64) | fraction(u8, u8) | stray(Char)
+type Piece =
+  | axis(Axis)
+  | multiple(u32, Axis)
+  | whole(u64)
+  | fraction(u8, u8)
+  | decimal(whole: u64, places: u32)
+  | quarters(whole: u64, count: u8, zeros: u8)
+  | stray(Char)
 
 test "longer components are read exactly, or are refused" (terms: List<(Sign, Piece)>) {
   var text = ""
@@ -135,6 +208,8 @@ test "longer components are read exactly, or are refused" (terms: List<(Sign, Pi
       :multiple(number, axis) => "{number}{axis.letter}"
       :whole(number) => "{number}"
       :fraction(above, below) => "{above}/{below}"
+      :decimal(whole, places) => "{whole}.{places}"
+      :quarters(whole, count, zeros) => "{whole}.{count % 4 * 25}{"0".repeat(zeros)}"
       :stray(character) => "{character}"
     }
 

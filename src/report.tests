@@ -46,8 +46,8 @@ test "lists that lack no product and aren't groups are each explained" {
 }
 
 test "a list with bad lines isn't checked further" {
-  expect problems_in("-y,x,z\nx+0.5,y,z\nx,y,z+1/8") == [
-    "line 2: write decimals as fractions, such as 1/3",
+  expect problems_in("-y,x,z\nx+0.5.0,y,z\nx,y,z+1/8") == [
+    "line 2: expected x, y, z or a fraction, joined by + or -, as in x-y+1/3",
     "line 3: a translation has to be a whole number of twelfths",
   ]
 }
