@@ -114,6 +114,22 @@ test "a saved file is checked again, once, and the others aren't" with scenarios
   })
 }
 
+test "decimals are read while watching and with --once, and rounded ones are pointed out"
+    with scenarios {
+  with_folder(() => {
+    var session = Session()
+    write_file("lists/a.sym", "X, Y, Z\n-X, 0.5+Y, 0.5-Z\n")
+    group = "a.sym: closed group (2 operations, 0 centering vectors)\n"
+    expect session.output_within(200ms) == group
+    expect run_command("--once lists") == CommandResult { stdout: group }
+
+    write_file("lists/a.sym", "X, Y, Z\n-Y, X-Y, 0.33333+Z\n-X+Y, -X, 2/3+Z\n")
+    refusal = "a.sym: 1 problem\n  line 2: a translation has to be a whole number of twelfths\n"
+    expect session.output_within(200ms) == refusal
+    expect run_command("--once lists") == CommandResult { exit_code: 1, stdout: refusal }
+  })
+}
+
 test "a file that's being written waits for its close, but not forever" with scenarios {
   with_folder(() => {
     var session = Session()

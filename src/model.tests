@@ -70,8 +70,31 @@ fn signed(n: Int) -> Text {
   if n < 0 { "{n}" } else { "+{n}" }
 }
 
-fn typed(rows: Rows) -> Text {
-  rows.map(row => "{row[3]}/12{signed(row[2])}z{signed(row[1])}y{signed(row[0])}x").join(", ")
+// With `prefers_decimals`, it's written as a decimal if one is exactly equal to it.
+fn typed_translation(twelfths: Int, prefers_decimals: Bool) -> Text {
+  if prefers_decimals and twelfths * 100 % 12 == 0 {
+    (F64(twelfths) / 12.0).to_fixed(5)
+  } else {
+    "{twelfths}/12"
+  }
+}
+
+fn typed_lines(vectors: [Twelfths], listed: [Rows], prefers_decimals: Bool) -> List<Text> {
+  var lines = List<Text>()
+  for rows in listed {
+    components = rows.map(row => {
+      translation = typed_translation(row[3], prefers_decimals)
+      "{translation}{signed(row[2])}z{signed(row[1])}y{signed(row[0])}x"
+    })
+
+    lines.push(components.join(", "))
+  }
+
+  for vector in vectors {
+    lines.push("centering " + vector.map(n => typed_translation(n, prefers_decimals)).join(", "))
+  }
+
+  lines
 }
 
 fn fraction(twelfths: Int) -> Text {
@@ -315,10 +338,10 @@ fn after_fix(lines: [Text], fix: Str) -> List<Text> {
 }
 
 fn compare(vectors: [Twelfths], listed: [Rows]) {
-  centering = vectors.map(v => "centering {v[0]}/12, {v[1]}/12, {v[2]}/12")
-  lines = listed.map(rows => typed(rows)) + centering
+  lines = typed_lines(vectors, listed, prefers_decimals: false)
   found = report.check(lines.join("\n"))
   expect found == expected_report(vectors, listed)
+  expect report.check(typed_lines(vectors, listed, prefers_decimals: true).join("\n")) == found
   if found is :problems(_, fixes) {
     for fix in fixes {
       expect report.check(after_fix(lines, fix).join("\n")) is :group(_, _)

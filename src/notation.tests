@@ -53,6 +53,20 @@ test "a decimal that isn't whole twelfths is refused, however near it comes" {
   expect parse_vector("0,0,{inexact}") fails :not_twelfths
 }
 
+// Returns the operation, or else the message that refuses it.
+fn outcome(text: Str) -> Text {
+  tidied(text) catch mistake { copy mistake.message }
+}
+
+test "a decimal is read or refused as its fraction is, even where that's too large" {
+  (places, part, denominator) = each(("", 0, 1), ("25", 1, 4), ("5", 1, 2), ("750", 3, 4))
+  largest = Int.max_value() / 12 / denominator
+  whole = each(0, 7, largest - 1, largest, largest + 1, Int.max_value())
+  (before, after) = each(("x+", ""), ("-", "+x"), ("1/3+x+", ""), ("x+", " y"), ("x+", ";"))
+  expect outcome("{before}{whole}.{places}{after},y,z")
+    == outcome("{before}{i128(whole) * denominator + part}/{denominator}{after},y,z")
+}
+
 test "a point anywhere else is a bad term, whatever the number's value" {
   n = each("0", "1", "5", "8", "99999999999999999999")
   term = each(

@@ -60,3 +60,27 @@ d.sym: 1 problem
   fix: change line 3072 to -z+3/4,-y+3/4,-x+3/4
   or: add -z+3/4,-y+3/4,-x+3/4
 END
+
+# The same lists get the same reports in decimals, and a decimal may have millions of places.
+mkdir decimals
+for name in a b c; do
+  sed -E 's|\b0/12|0.|g; s|\b3/12|.25|g; s|\b6/12|0.5|g; s|\b9/12|0.75000|g; s|12/12|1.0|g' \
+    "lists/$name.sym" > "decimals/$name.sym"
+done
+zeros() { head -c 10000000 /dev/zero | tr '\0' 0; }
+{ echo x,y,z; printf '%s' -x,-y,z+0.5; zeros; echo; } > decimals/d.sym
+{ echo x,y,z; printf '%s' -x,-y,z+0.5; zeros; echo 1; } > decimals/e.sym
+
+code=0
+timeout 60 "$PROGRAM" --once decimals > out || code=$?
+test $code = 1
+diff - out <<'END'
+a.sym: closed group (3,072 operations, 0 centering vectors)
+b.sym: 1 problem
+  missing: -z+3/4,-y+3/4,-x+3/4  # line 3055, then line 2
+  fix: add -z+3/4,-y+3/4,-x+3/4
+c.sym: closed group (48 operations, 1,727 centering vectors)
+d.sym: closed group (2 operations, 0 centering vectors)
+e.sym: 1 problem
+  line 2: a translation has to be a whole number of twelfths
+END
