@@ -1,14 +1,7 @@
 # Notes
 
 ## Open questions
-- **May `0.33333` be read as 1/3?** Programs print thirds, sixths and twelfths rounded, since no
-  decimal equals them. The ticket on decimals wants such programs' lines pasted in, but rule 5 says
-  that a line is never rounded, and the ticket doesn't lift it. So these are refused, with
-  `a translation has to be a whole number of twelfths`, and **a list with thirds or sixths, as many
-  trigonal and hexagonal ones have, still needs those typed as fractions.** To accept them, rule 5
-  needs an exception that says how close is close enough: `0.33333`, `0.333`, `0.33` or `0.3`?
-
-The questions that the owner has settled are at the end.
+None. The questions that the owner has settled are at the end.
 
 ## Rules that must always hold
 1. Reducing a translation leaves each component from 0 to 11 twelfths, and moves it by whole cells
@@ -85,3 +78,5 @@ The questions that the owner has settled are at the end.
   problems can take more memory than the limit allows a check.
 - **The times for a list that lacks a centering sum are fine as they are.** Checking its operations
   adds about 5 ms for thousands of them, and the slowest contrived lists take about 0.2 s.
+- **`0.33333` isn't read as 1/3,** since a line is never rounded. Thirds, sixths and twelfths have to
+  be typed as fractions.
