@@ -578,3 +578,44 @@ test "a list that's saved at any point of a new folder's check is reported" with
     })
   })
 }
+
+// Changes a list's bytes as a write through a memory map can: with no event, and no new times.
+fn write_unseen(name: Str, contents: Str) {
+  main_host().edit_disk(disk => { disk.files["lists/{name}"] = copy contents.bytes })
+}
+
+// These are all of one size, and the last two get the same report.
+table Draft | contents: Str {
+  screw     | "x,y,z\n-x,y+1/2,-z\n#a"
+  bad_line  | "x,y,z\n-x,y+1/5,-z\n#a"
+  slip      | "x,y,z\n-x,y+1/4,-z\n#a"
+  noted     | "x,y,z\n-x,y+1/4,-z\n#b"
+}
+
+test "however a list's bytes change, its last report is soon about them, and then it's quiet" (
+  writes: List<(Draft, Bool, u8)>,
+  last: Draft,
+) with scenarios {
+  with_folder(() => {
+    var session = Session()
+    for (draft, is_saved, pause) in writes + [(Draft.screw, true, 255)] {
+      if is_saved {
+        write_file("lists/a.sym", draft.contents)
+      } else {
+        write_unseen("a.sym", draft.contents)
+      }
+
+      scenarios.wait(10ms * pause)
+      if pause >= 200 { expect_current(session.process) }
+    }
+
+    write_unseen("a.sym", last.contents)
+    _ = session.output_within(2s)
+    expect_current(session.process)
+    expect session.output_within(5s) == ""
+  })
+}
+
+fn expect_current(watcher: HostProcess) {
+  expect standing_reports(watcher.stdout()) == run_command("--once lists").stdout
+}
