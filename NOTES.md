@@ -47,7 +47,8 @@ None. The questions that the owner has settled are at the end.
 - Symbolic links inside the folder aren't followed. One that's named like a list is reported as
   unreadable, as is a pipe, and so is a file or a subfolder that the user may not read.
 - A file is checked 50 ms after it's saved. One that's still open is checked 1 s after its last write.
-  A change that Linux doesn't report, as through another hard link, is found within about a second.
+  A change that Linux doesn't report, as through another hard link or a memory map, is found within
+  about a second.
 - Every save, and every change to a list's mode or hard links, prints a report, even if it's the same
   as the last one. A change to a folder's mode or times prints one for each list below it, or for
   every list if a folder below it was unreadable.

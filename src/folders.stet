@@ -4,6 +4,7 @@ import io
 import system { FileTime, FsError }
 import tasks
 import unix { Metadata }
+import xxh
 import ./report { Report }
 
 pub data Contents { lists: List<Text>, unreadable_folders: List<(Text, FsError)> }
@@ -50,19 +51,54 @@ pub fn stamp(top: Path, name: Str) -> Stamp {
   :file(file.device, file.inode, file.size, file.changed)
 }
 
+// Returns a digest of what's in a list now, or none if it can't be read.
+pub fn digest(top: Path, name: Str) -> u64? {
+  // Opening a file waits for another program to give up its lease, which may take 45 s.
+  file = tasks.limit_waits(100ms, () => io.Folder.open_to_read(top).open(name)) catch _ {
+    return none
+  }
+
+  var hash = xxh.Xxh64.new()
+  file.read_with(chunk => hash.add(chunk)) catch _ { return none }
+  hash.digest()
+}
+
+// What a check got from its file. The digest is of the very bytes that were checked, since another
+// read could find others.
+pub type Reading = bytes(digest: u64) | failed(FsError) | too_large
+
+pub data Checked { report: Report, reading: Reading }
+
+// This keeps a check's reading even if the check is then stopped.
+shared port LastReading = ReadingSlot { set, get }
+
+type ReadingSlot { reading: Reading = :too_large }
+
+fn ReadingSlot.set(edit self, reading: Reading) { @reading = reading }
+
+fn ReadingSlot.get(self) -> Reading { @reading }
+
 const out_of_memory = "can't be checked: it needs more memory than there is"
 
 // Returns none if there's no longer such a file.
-pub fn check(top: Path, name: Str) -> Report? {
+pub fn check(top: Path, name: Str) -> Checked? {
   claim read_and_check.calls.size <= 1
-  claim read_and_check(top, name) returned result
-    or (result is some(:problems([problem], [])) and problem == out_of_memory)
+  claim if result is some(checked) {
+    read_and_check(top, name) returned some(checked.report)
+      or (checked.report is :problems([problem], []) and problem == out_of_memory)
+  } else {
+    read_and_check(top, name) returned none
+  }
 
-  // A list that isn't a group can lack as many products as the square of its length. If they don't
-  // fit in memory, the other files still have to be checked.
-  tasks.isolated(() => read_and_check(top, name)) catch stop {
-    if stop.reason is not :memory { panic("the check of a list was stopped: {stop}") }
-    :problems([out_of_memory], [])
+  with LastReading = ReadingSlot {} {
+    // A list that isn't a group can lack as many products as the square of its length. If they
+    // don't fit in memory, the other files still have to be checked.
+    found = tasks.isolated(() => read_and_check(top, name)) catch stop {
+      if stop.reason is not :memory { panic("the check of a list was stopped: {stop}") }
+      :problems([out_of_memory], [])
+    }
+
+    Checked { report: try found, reading: LastReading.get() }
   }
 }
 
@@ -80,9 +116,11 @@ fn read_and_check(top: Path, name: Str) -> Report? {
 
     // A read also fails this way if a folder above the list has become a link.
     if e.reason is :link and not is_link(top, name) { return none }
+    LastReading.set(:failed(e.reason))
     return unreadable(e.reason)
   }
 
+  LastReading.set(:bytes(xxh.xxh64(contents)))
   report.check(contents)
 }
 

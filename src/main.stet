@@ -4,7 +4,7 @@
 import cli
 import io
 import system
-import ./folders
+import ./folders { Checked }
 import ./output
 import ./watcher
 
@@ -19,7 +19,10 @@ claim never uses programs
 claim never uses Stdout except [output.show, output.show_removed, cli.read, cli.report]
 
 claim before output.show(name, shown) {
-  last folders.check(_, name) returned some(shown) or folders.unreadable returned shown
+  (last folders.check(_, name) returned checked
+      and checked is some(found)
+      and found.report == shown)
+    or folders.unreadable returned shown
 }
 
 claim before output.show_removed(name) { last folders.check(_, name) returned none }
@@ -39,7 +42,9 @@ fn check_once(top: Path) -> u8 {
       scanned == top
         and not found.lists.is_empty()
         and found.unreadable_folders.is_empty()
-        and every name in found.lists { folders.check(top, name) returned some(:group(_, _)) }
+        and every name in found.lists {
+          folders.check(top, name) returned some(Checked { report: :group(_, _), .. })
+        }
     }
   }
 
@@ -59,11 +64,11 @@ fn check_once(top: Path) -> u8 {
   for at, name in contents.lists {
     invariant if all_are_groups {
       contents.unreadable_folders.is_empty() and every i in 0..at {
-        folders.check(top, contents.lists[i]) returned some(:group(_, _))
+        folders.check(top, contents.lists[i]) returned some(Checked { report: :group(_, _), .. })
       }
     }
 
-    result = folders.check(top, name) else folders.unreadable(:missing)
+    result = folders.check(top, name)?.report else folders.unreadable(:missing)
     output.show(name, result)
     if result is :problems(_, _) { all_are_groups = false }
   }

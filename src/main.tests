@@ -541,7 +541,7 @@ test "the watcher keeps up while its path leads to the same folder, and stops on
 // Holds the watcher before each of its file operations in turn, and saves a list just then. `work`
 // sets the watcher going, and returns it.
 fn save_during(name: Str, work: concurrent fn() -> HostProcess) {
-  last_operation = 40
+  last_operation = 70
   operation = each(1..=last_operation)
   (process, saved) = sim.pause_at_file_operation(
     operation,

@@ -3,7 +3,7 @@ import file_watch { TreeWatch }
 import system { FsError }
 import tasks
 import unix { Change, Metadata }
-import ./folders { Stamp }
+import ./folders { Reading, Stamp }
 import ./output
 import ./schedule { Schedule }
 
@@ -12,13 +12,16 @@ pub type FolderGone {}
 // How often the watcher looks for the changes that Linux doesn't report.
 const poll_interval = 1s
 
-// `reported` has the files that the user last heard of as being there, as they were then.
+// A file as it was at its last check.
+data Seen { stamp: Stamp, reading: Reading }
+
+// `reported` has the files that the user last heard of as being there.
 type Watcher {
   top: Path,
   top_at_start: Metadata,
   watch: TreeWatch,
   schedule: Schedule,
-  reported: Map<Text, Stamp> = Map(),
+  reported: Map<Text, Seen> = Map(),
   unreadable_folders: Set<Text> = Set(),
 }
 
@@ -108,11 +111,16 @@ fn Watcher.poll(edit self) {
 
   // Nor does it hear of a write through another hard link, or of the mode of a folder above its
   // own.
-  for name, stamp in @reported {
-    if folders.stamp(@top, name) != stamp {
-      @schedule.note(name, :metadata_changed, Clock.monotonic())
-    }
+  for name, seen in @reported {
+    if needs_check(@top, name, seen) { @schedule.note(name, :metadata_changed, Clock.monotonic()) }
   }
+}
+
+fn needs_check(top: Path, name: Str, seen: Seen) -> Bool {
+  if folders.stamp(top, name) != seen.stamp { return true }
+
+  // A write through a memory map may leave the stamp as it was, so only the bytes show it.
+  seen.reading is :bytes(checked) and folders.digest(top, name) is some(now) and now != checked
 }
 
 fn Watcher.recheck(edit self, name: Str) {
@@ -121,9 +129,9 @@ fn Watcher.recheck(edit self, name: Str) {
   claim folders.stamp.calls.size <= 1
 
   stamp = folders.stamp(@top, name)
-  if folders.check(@top, name) is some(result) {
-    @reported[name] = stamp
-    output.show(name, result)
+  if folders.check(@top, name) is some(checked) {
+    @reported[name] = Seen { stamp, reading: checked.reading }
+    output.show(name, checked.report)
   } else if @reported.swap_remove(name) is not none {
     output.show_removed(name)
   }
