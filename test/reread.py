@@ -3,6 +3,7 @@
 import fcntl
 import mmap
 import os
+import resource
 import signal
 import subprocess
 import tempfile
@@ -34,6 +35,11 @@ def expect_output(expected):
     while Path("out").read_text() != expected:
         assert time.monotonic() < deadline, f"expected:\n{expected}got:\n{Path('out').read_text()}"
         time.sleep(0.05)
+
+
+def descriptors_of(process):
+    time.sleep(0.05)
+    return {int(name) for name in os.listdir(f"/proc/{process.pid}/fd")}
 
 
 # Changes a byte through a memory map, and then changes it back. Only the first write to a page
@@ -72,3 +78,29 @@ with watching("x,y,z\n-x,-y,-z\n"):
         time.sleep(2)
         Path("lists/b.sym").write_text("x,y,z\n-x,-y,-z\n")
         expect_output(group + group.replace("a.sym", "b.sym"))
+
+# A list is saved while the watcher has too few file descriptors to read it.
+with watching("x,y,z\n") as watcher:
+    identity = "a.sym: closed group (1 operation, 0 centering vectors)\n"
+    too_many = "a.sym: 1 problem\n  can't be read: too many files are open\n"
+    missing = "a.sym: 1 problem\n  missing: -x,-y,z  # line 2, then line 2\n  fix: delete line 2\n"
+    expect_output(identity)
+    in_use = min((descriptors_of(watcher) for _ in range(5)), key=len)  # Not those of a poll.
+    first_free = min(set(range(len(in_use) + 1)) - in_use)
+    limits = resource.prlimit(watcher.pid, resource.RLIMIT_NOFILE)
+
+    def leave_spare(count):
+        resource.prlimit(watcher.pid, resource.RLIMIT_NOFILE, (first_free + count, limits[1]))
+
+    leave_spare(1)
+    with open("lists/a.sym", "a") as file:
+        file.write("-y,x,z\n")
+    expect_output(identity + too_many)
+
+    # With none to spare, it can't even look at the file. That's still the same failure.
+    for count in [0, 1]:
+        leave_spare(count)
+        time.sleep(1.5)
+
+    resource.prlimit(watcher.pid, resource.RLIMIT_NOFILE, limits)
+    expect_output(identity + too_many + missing)
