@@ -52,6 +52,10 @@ None. The questions that the owner has settled are at the end.
 - Every save, and every change to a list's mode or hard links, prints a report, even if it's the same
   as the last one. A change to a folder's mode or times prints one for each list below it, or for
   every list if a folder below it was unreadable.
+- A list or a subfolder that can't be read is tried again every second. The same failure isn't
+  reported again, unless the list itself is seen to have changed, as by a save.
+- A list that has had its report, and whose size and times are still the same, keeps that report while
+  reads of it fail.
 - A reported list that's deleted or moved away is reported as `removed`, even if a link takes its
   folder's place.
 - The watcher exits with 2 within about a second once its path no longer leads to the same folder, as

@@ -14,15 +14,25 @@ pub fn is_hidden(name: Str) -> Bool { name.split('/').any(part => part.starts_wi
 // This leaves out editors' swap, lock and backup files.
 pub fn is_list(name: Str) -> Bool { name.ends_with(".sym") and not is_hidden(name) }
 
-pub fn scan(top: Path) -> Contents {
+// The top folder's name is empty.
+pub fn is_below(name: Str, folder: Str) -> Bool {
+  folder.is_empty() or name.starts_with("{folder}/")
+}
+
+pub fn scan(top: Path) -> Contents { scan_part(top, "") }
+
+// Finds the lists below `folder`, and enters no other folders but those on the way to it.
+pub fn scan_part(top: Path, folder: Str) -> Contents {
   var unreadable_folders = List<(Text, FsError)>()
   entries = io.walk(
     top,
-    enter: name => not is_hidden(name),
+    enter: name => not is_hidden(name) and (is_below(name, folder) or is_below("{folder}/", name)),
     on_failure: (name, e) => unreadable_folders.push((name, e.reason)),
   )
 
-  lists = entries.filter(entry => entry.stat.kind != :folder and is_list(entry.name))
+  lists = entries.filter(
+    entry => entry.stat.kind != :folder and is_list(entry.name) and is_below(entry.name, folder)
+  )
   Contents { lists: lists.map(entry => entry.name), unreadable_folders }
 }
 
@@ -115,7 +125,7 @@ fn read_and_check(top: Path, name: Str) -> Report? {
     if e.reason is :missing | :not_folder | :is_folder { return none }
 
     // A read also fails this way if a folder above the list has become a link.
-    if e.reason is :link and not is_link(top, name) { return none }
+    if e.reason is :link and not may_be_link(top, name) { return none }
     LastReading.set(:failed(e.reason))
     return unreadable(e.reason)
   }
@@ -124,8 +134,8 @@ fn read_and_check(top: Path, name: Str) -> Report? {
   report.check(contents)
 }
 
-fn is_link(top: Path, name: Str) -> Bool {
-  stat = io.Folder.open_to_read(top).stat(name) catch _ { return false }
+fn may_be_link(top: Path, name: Str) -> Bool {
+  stat = io.Folder.open_to_read(top).stat(name) catch e { return e.reason is not :link }
   stat?.kind == :link
 }
 

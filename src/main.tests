@@ -687,8 +687,12 @@ test "whichever operation fails as a folder arrives, the watcher reports its lis
 fn expect_current_or_stopped(watcher: HostProcess) {
   if watcher.exit_code() is some(code) {
     expect code == 2 and watcher.stderr().ends_with(": the system reported an error\n")
-  } else {
-    output = watcher.stdout().replace("sub: {io_error}", "").replace("sub/deep: {io_error}", "")
-    expect standing_reports(output) == run_command("--once lists").stdout
+    return
   }
+
+  // It also has to notice what's saved next.
+  write_file("lists/sub/deep/c.sym", inversion)
+  scenarios.wait(200ms)
+  output = watcher.stdout().replace("sub: {io_error}", "").replace("sub/deep: {io_error}", "")
+  expect standing_reports(output) == run_command("--once lists").stdout
 }

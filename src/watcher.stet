@@ -3,7 +3,7 @@ import file_watch { TreeWatch }
 import system { FsError }
 import tasks
 import unix { Change, Metadata }
-import ./folders { Reading, Stamp }
+import ./folders { Reading, Stamp, is_below }
 import ./output
 import ./schedule { Schedule }
 
@@ -22,7 +22,7 @@ type Watcher {
   watch: TreeWatch,
   schedule: Schedule,
   reported: Map<Text, Seen> = Map(),
-  unreadable_folders: Set<Text> = Set(),
+  unreadable_folders: Map<Text, FsError> = Map(),
 }
 
 pub fn run(top: Path) {
@@ -76,7 +76,7 @@ fn Watcher.note(edit self, change: Change) {
 
       // The watch only tries a folder again when its own mode changes, and not its parent's.
       if change.kind is :metadata_changed
-          and @unreadable_folders.any(folder => is_below(folder, name)) {
+          and @unreadable_folders.any((folder, _) => is_below(folder, name)) {
         @watch.rescan()
       }
     }
@@ -86,11 +86,8 @@ fn Watcher.note(edit self, change: Change) {
   }
 }
 
-// The top folder's name is empty.
-fn is_below(name: Str, folder: Str) -> Bool { folder.is_empty() or name.starts_with("{folder}/") }
-
 fn Watcher.note_unreadable(edit self, folder: Str, reason: FsError) {
-  @unreadable_folders.add(folder)
+  @unreadable_folders[folder] = reason
   output.show(folder, folders.unreadable(reason))
 }
 
@@ -114,13 +111,43 @@ fn Watcher.poll(edit self) {
   for name, seen in @reported {
     if needs_check(@top, name, seen) { @schedule.note(name, :metadata_changed, Clock.monotonic()) }
   }
+
+  // The watch says when a folder that was denied can be read, but not when another failure ends.
+  // A path that's too long stays so.
+  for folder, reason in copy @unreadable_folders {
+    if reason is not :denied | :invalid { @retry_folder(folder) }
+  }
+}
+
+fn Watcher.retry_folder(edit self, folder: Str) {
+  contents = folders.scan_part(@top, folder) catch _ { return }
+  for (name, reason) in contents.unreadable_folders {
+    if @unreadable_folders.get(name) != reason { @note_unreadable(name, reason) }
+  }
+
+  if contents.unreadable_folders.all(((name, _)) => is_below(name, folder)) {
+    @unreadable_folders.swap_remove(folder)
+  }
+
+  for name in contents.lists { @schedule.note(name, :metadata_changed, Clock.monotonic()) }
 }
 
 fn needs_check(top: Path, name: Str, seen: Seen) -> Bool {
   if folders.stamp(top, name) != seen.stamp { return true }
 
-  // A write through a memory map may leave the stamp as it was, so only the bytes show it.
-  seen.reading is :bytes(checked) and folders.digest(top, name) is some(now) and now != checked
+  match seen.reading {
+    // A write through a memory map may leave the stamp as it was, so only the bytes show it.
+    :bytes(checked) => folders.digest(top, name) is some(now) and now != checked
+    :failed(_) => true
+    :too_large => false
+  }
+}
+
+// The read has failed as it did before, and the file isn't known to have changed since.
+fn is_same_failure(last: Seen, now: Seen) -> Bool {
+  has_changed =
+    last.stamp is :file(_, _, _, _) and now.stamp is :file(_, _, _, _) and now.stamp != last.stamp
+  now.reading is :failed(_) and now.reading == last.reading and not has_changed
 }
 
 fn Watcher.recheck(edit self, name: Str) {
@@ -130,8 +157,10 @@ fn Watcher.recheck(edit self, name: Str) {
 
   stamp = folders.stamp(@top, name)
   if folders.check(@top, name) is some(checked) {
-    @reported[name] = Seen { stamp, reading: checked.reading }
-    output.show(name, checked.report)
+    now = Seen { stamp, reading: checked.reading }
+    is_repeat = @reported.get(name) is some(last) and is_same_failure(last, now)
+    @reported[name] = now
+    if not is_repeat { output.show(name, checked.report) }
   } else if @reported.swap_remove(name) is not none {
     output.show_removed(name)
   }
