@@ -1,0 +1,43 @@
+#!/bin/bash
+# Gives the built program, $PROGRAM, folders whose paths are too long to open, while it watches.
+set -eu
+
+long=$(printf 'd%.0s' $(seq 200))
+
+# Makes $1 folders, each inside the last, and goes into them.
+descend() { for _ in $(seq "$1"); do mkdir "$long"; cd -P "$long"; done; }
+
+slip() { printf -- '-x,y,z\n' > "$1"; }
+
+# Prints each report as one line, in order of name.
+reports() { awk '/^[^ ]/ { print "" } { printf "%s", $0 } END { print "" }' | sort; }
+
+# Watches the folder $1 while the function $2 runs in it. Then waits up to 20 seconds for the watcher
+# to have printed just what a fresh check does.
+expect_as_once() (
+  cd "$(mktemp -d -p .)"
+  mkdir -p "$1"
+  slip "$1/a.sym"
+  : > out
+  "$PROGRAM" "$1" > out 2> err &
+  watcher=$!
+  trap 'kill $watcher' EXIT
+  for _ in $(seq 400); do
+    if [ -s out ]; then break; fi
+    sleep 0.05
+  done
+
+  (cd "$1"; "$2")
+  "$PROGRAM" --once "$1" | reports > expected
+  grep -q "can't be read" expected
+  for _ in $(seq 200); do
+    if reports < out | cmp -s expected -; then exit; fi
+    sleep 0.1
+  done
+  echo "after $2:"
+  reports < out | diff expected - | sed "s/$long/D/g"
+  exit 1
+)
+
+nest() { descend 25; slip b.sym; }
+expect_as_once lists nest
