@@ -41,3 +41,22 @@ expect_as_once() (
 
 nest() { descend 25; slip b.sym; }
 expect_as_once lists nest
+
+# However the folders arrive, and on whichever side of the limit their paths end.
+fan_out() {
+  descend 19
+  for size in $(seq 58 78); do
+    mkdir -p "$long/${long:0:size}"
+    (cd -P "$long/${long:0:size}"; slip b.sym)
+  done
+}
+
+nest_slowly() { for _ in $(seq 22); do descend 1; sleep 0.05; done; slip b.sym; }
+move_in() { mkdir ../draft; (cd ../draft; fan_out); mv ../draft/* .; }
+unhide() { mkdir .draft; (cd .draft; fan_out); mv .draft draft; }
+lengthen() { mkdir s; (cd s; descend 20); sleep 0.5; mv s "$long"; }
+
+for way in fan_out nest_slowly move_in unhide lengthen; do expect_as_once lists $way; done
+
+# The watched folder's own path counts too.
+expect_as_once "$PWD/$long/$long" nest
