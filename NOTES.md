@@ -46,6 +46,8 @@ None. The questions that the owner has settled are at the end.
 - Files and folders whose names begin with a dot are ignored.
 - Symbolic links inside the folder aren't followed. One that's named like a list is reported as
   unreadable, as is a pipe, and so is a file or a subfolder that the user may not read.
+- A subfolder whose path, with the watched folder's, is over about 4,090 bytes is reported as
+  unreadable, at the start or when it arrives. Nothing below it is checked.
 - A file is checked 50 ms after it's saved. One that's still open is checked 1 s after its last write.
   A change that Linux doesn't report, as through another hard link or a memory map, is found within
   about a second.

@@ -36,6 +36,13 @@ pub fn scan_part(top: Path, folder: Str) -> Contents {
   Contents { lists: lists.map(entry => entry.name), unreadable_folders }
 }
 
+// Says whether `scan` would find a folder's path too long, without reading the folder.
+pub fn is_too_deep(top: Path, folder: Str) -> Bool {
+  path = top.inside(folder) else return false
+  _ = io.stat(path) catch e { return e.reason is :invalid }
+  false
+}
+
 pub fn describe_top(top: Path) -> Metadata { file_details.metadata_of(io.Folder.open_to_read(top)) }
 
 // Returns true if `top` no longer leads to the folder that it did.

@@ -67,6 +67,13 @@ fn Watcher.note(edit self, change: Change) {
     :events_lost => @note_all()
     :unreadable => @note_unreadable(name, :denied)
 
+    // The watch passes over a folder whose path is too long, and may announce a folder twice.
+    :created | :moved_here if change.is_folder => {
+      if @unreadable_folders.get(name) != :invalid and folders.is_too_deep(@top, name) {
+        @note_unreadable(name, :invalid)
+      }
+    }
+
     // One change stands for all that was in a folder, and a folder's mode decides whether that can
     // be read.
     :removed | :moved_away | :metadata_changed if change.is_folder => {
@@ -74,9 +81,10 @@ fn Watcher.note(edit self, change: Change) {
         if is_below(list, name) { @schedule.note(list, change.kind, now) }
       }
 
-      // The watch only tries a folder again when its own mode changes, and not its parent's.
-      if change.kind is :metadata_changed
-          and @unreadable_folders.any((folder, _) => is_below(folder, name)) {
+      if change.kind is not :metadata_changed {
+        @unreadable_folders.retain((folder, _) => not is_below("{folder}/", name))
+      } else if @unreadable_folders.any((folder, _) => is_below(folder, name)) {
+        // The watch only tries a folder again when its own mode changes, and not its parent's.
         @watch.rescan()
       }
     }

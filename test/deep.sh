@@ -19,7 +19,7 @@ expect_as_once() (
   mkdir -p "$1"
   slip "$1/a.sym"
   : > out
-  "$PROGRAM" "$1" > out 2> err &
+  "$PROGRAM" "$1" >> out 2> err &
   watcher=$!
   trap 'kill $watcher' EXIT
   for _ in $(seq 400); do
@@ -57,6 +57,22 @@ unhide() { mkdir .draft; (cd .draft; fan_out); mv .draft draft; }
 lengthen() { mkdir s; (cd s; descend 20); sleep 0.5; mv s "$long"; }
 
 for way in fan_out nest_slowly move_in unhide lengthen; do expect_as_once lists $way; done
+
+# A folder that has left is reported again when it comes back.
+come_back() {
+  before=$(cat ../out)
+  (nest)
+  for _ in $(seq 400); do
+    if grep -q "can't be read" ../out; then break; fi
+    sleep 0.05
+  done
+
+  mv "$long" ..
+  echo "$before" > ../out
+  mv "../$long" .
+}
+
+expect_as_once lists come_back
 
 # The watched folder's own path counts too.
 expect_as_once "$PWD/$long/$long" nest
