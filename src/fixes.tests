@@ -189,3 +189,136 @@ test "a fix is found where the operations don't suit the centering until it's ma
     == ["change line 7 to y,z+1/2,x+1/2"]
   expect fixes_for("c:1/2,1/2,0 x,y,z x,z,y") == ["delete line 1", "delete line 3"]
 }
+
+// I4_1/a, without its centering line.
+const scheelite = "x,y,z -x+1/2,-y,z+1/2 -y+3/4,x+1/4,z+1/4 y+3/4,-x+3/4,z+3/4"
+  + " -x,-y,-z x+1/2,y,-z+1/2 y+1/4,-x+3/4,-z+3/4 -y+1/4,x+1/4,-z+1/4"
+
+test "a forgotten centering line is added" {
+  expect printed(scheelite) == """
+    a.sym: 8 problems
+      missing: y+3/4,-x+1/4,-z+1/4  # line 5, then line 3
+      missing: -y+3/4,x+3/4,-z+3/4  # line 6, then line 3
+      missing: x,y+1/2,-z  # line 7, then line 3
+      missing: -x+1/2,-y+1/2,-z+1/2  # line 8, then line 3
+      missing: -y+1/4,x+3/4,z+3/4  # line 5, then line 7
+      missing: y+1/4,-x+1/4,z+1/4  # line 6, then line 7
+      missing: -x,-y+1/2,z  # line 7, then line 7
+      missing: x+1/2,y+1/2,z+1/2  # line 8, then line 7
+      fix: add centering 1/2,1/2,1/2
+
+    """
+}
+
+test "a mistyped centering line is changed" {
+  expect printed("c:1/2,1/2,0 {scheelite}") == """
+    a.sym: 8 problems
+      missing: y+3/4,-x+1/4,-z+1/4  # line 6, then line 4
+      missing: -y+3/4,x+3/4,-z+3/4  # line 7, then line 4
+      missing: x,y+1/2,-z  # line 8, then line 4
+      missing: -x+1/2,-y+1/2,-z+1/2  # line 9, then line 4
+      missing: -y+1/4,x+3/4,z+3/4  # line 6, then line 8
+      missing: y+1/4,-x+1/4,z+1/4  # line 7, then line 8
+      missing: -x,-y+1/2,z  # line 8, then line 8
+      missing: x+1/2,y+1/2,z+1/2  # line 9, then line 8
+      fix: change line 1 to centering 1/2,1/2,1/2
+
+    """
+
+  expect printed("c:1/2,1/2,1/3 {scheelite}") == """
+    a.sym: 1 problem
+      missing: centering 0,0,2/3  # a sum of listed centering vectors
+      fix: change line 1 to centering 1/2,1/2,1/2
+
+    """
+}
+
+test "a centering line that was typed as an operation is changed" {
+  expect printed("{scheelite} x+1/2,y+1/2,z+1/2") == """
+    a.sym: 7 problems
+      missing: -x,-y+1/2,z  # line 9, then line 2
+      missing: y+3/4,-x+1/4,-z+1/4  # line 5, then line 3
+      missing: -y+3/4,x+3/4,-z+3/4  # line 6, then line 3
+      missing: x,y+1/2,-z  # line 7, then line 3
+      missing: -x+1/2,-y+1/2,-z+1/2  # line 8, then line 3
+      missing: -y+1/4,x+3/4,z+3/4  # line 9, then line 3
+      missing: y+1/4,-x+1/4,z+1/4  # line 9, then line 4
+      fix: change line 1 to centering 1/2,1/2,1/2
+      or: change line 9 to centering 1/2,1/2,1/2
+
+    """
+}
+
+test "each face's centering may be added, after the changes" {
+  expect printed("x,y,z -x,y,-z -x,-y,-z x,-y+0.5,z+0.5") == """
+    a.sym: 3 problems
+      missing: x,-y,z  # line 3, then line 2
+      missing: -x,-y+1/2,-z+1/2  # line 4, then line 2
+      missing: -x,y+1/2,-z+1/2  # line 4, then line 3
+      fix: change line 2 to -x,y+1/2,-z+1/2
+      or: change line 3 to -x,-y+1/2,-z+1/2
+      or: change line 4 to x,-y,z
+      or: add centering 0,1/2,1/2
+
+    """
+
+  expect printed("x,y,z -x+1/2,-y,z+1/2 -x,y,-z x,-y,-z") == """
+    a.sym: 3 problems
+      missing: x+1/2,-y,-z+1/2  # line 3, then line 2
+      missing: -x+1/2,y,-z+1/2  # line 4, then line 2
+      missing: -x,-y,z  # line 4, then line 3
+      fix: change line 2 to -x,-y,z
+      or: change line 3 to -x+1/2,y,-z+1/2
+      or: change line 4 to x+1/2,-y,-z+1/2
+      or: add centering 1/2,0,1/2
+
+    """
+
+  expect printed("x,y,z -x,-y,z -x,y,-z x+1/2,-y+1/2,-z") == """
+    a.sym: 3 problems
+      missing: x,-y,-z  # line 3, then line 2
+      missing: -x+1/2,y+1/2,-z  # line 4, then line 2
+      missing: -x+1/2,-y+1/2,z  # line 4, then line 3
+      fix: change line 2 to -x+1/2,-y+1/2,z
+      or: change line 3 to -x+1/2,y+1/2,-z
+      or: change line 4 to x,-y,-z
+      or: add centering 1/2,1/2,0
+
+    """
+}
+
+test "no centering is offered unless it leaves a group" {
+  expect printed("x,y,z -x,y+1/4,-z") == """
+    a.sym: 1 problem
+      missing: x,y+1/2,z  # line 2, then line 2
+      fix: delete line 2
+
+    """
+
+  expect printed("x,y,z -x,-y,z -x,y,-z x,-y,-z+1/2") == """
+    a.sym: 3 problems
+      missing: x,-y,-z  # line 3, then line 2
+      missing: -x,y,-z+1/2  # line 4, then line 2
+      missing: -x,-y,z+1/2  # line 4, then line 3
+      fix: change line 2 to -x,-y,z+1/2
+      or: change line 3 to -x,y,-z+1/2
+      or: change line 4 to x,-y,-z
+
+    """
+}
+
+test "no centering is offered for a line that can be deleted, or beside another add" {
+  expect printed("c:1/2,1/3,0 x,y,z -x,y,-z") == """
+    a.sym: 1 problem
+      missing: centering 0,2/3,0  # a sum of listed centering vectors
+      fix: delete line 1
+
+    """
+
+  expect printed("x+1/2,y+1/2,z") == """
+    a.sym: 1 problem
+      missing: x,y,z  # line 1, then line 1
+      fix: add x,y,z
+
+    """
+}
