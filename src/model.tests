@@ -236,8 +236,11 @@ fn is_group(vectors: [Twelfths], listed: [Rows]) -> Bool {
     and is_closed_with_identity(vectors, listed)
 }
 
-// Returns those of the vectors and products named as missing that would make the list a group.
-// `form` chooses how to write a product.
+const standard_vectors: List<Twelfths> = [[0, 6, 6], [6, 0, 6], [6, 6, 0], [6, 6, 6]]
+
+// Returns those of the vectors and products named as missing that would make the list a group, or
+// if products are named and none would, the standard vectors that would. `form` chooses how to
+// write a product.
 fn completions(vectors: [Twelfths], listed: [Rows], form: fn(Rows) -> Rows) -> List<Text> {
   // No added line can get rid of duplicates. Stopping here keeps long generated lists quick.
   if has_duplicates(vectors, listed) { return [] }
@@ -268,6 +271,12 @@ fn completions(vectors: [Twelfths], listed: [Rows], form: fn(Rows) -> Rows) -> L
     }
   }
 
+  if found.is_empty() and known.size > listed.size and endless_lines(listed).is_empty() {
+    for vector in standard_vectors {
+      if is_group(vectors + [vector], listed) { found.push("centering {spelled_vector(vector)}") }
+    }
+  }
+
   found
 }
 
@@ -282,7 +291,7 @@ fn closest(vectors: [Twelfths], product: Rows, components: [Text]) -> Rows {
   )[0]
 }
 
-// Tries every line, and everything that would be named as missing without it.
+// Tries every line, and everything that could take its place.
 fn expected_fixes(vectors: [Twelfths], listed: [Rows]) -> List<Text> {
   var changes = List<Text>(), deletes = List<Text>()
   for at in 0..listed.size + vectors.size {
@@ -454,5 +463,47 @@ test "every short list is reported as the model says" {
       compare(vectors, [a.rows, b.rows])
       compare(vectors, [a.rows, Rotation.same.rows, b.rows])
     }
+  }
+}
+
+// How a list's one centering line was typed.
+type CenteringSlip = forgotten | mistyped(Shift) | as_operation(u8, Rotation, Shift)
+
+test "a centered group whose centering line has a slip is still a group, or has a fix" (
+  generators: [(Rotation, Shift); 2],
+  slip: CenteringSlip,
+) {
+  set_time_limit(120s)
+  both = generators.map(((rotation, shift)) => shifted(rotation.rows, shift.twelfths))
+  for intended in standard_vectors {
+    var listed = generated_group([intended], both) else continue
+    if not is_group([intended], listed) { continue }
+    var vectors = List<Twelfths>()
+    match slip {
+      :forgotten => {}
+      :mistyped(shift) => vectors.push(shift.twelfths)
+      :as_operation(n, rotation, shift) =>
+        listed.insert(n % listed.size, shifted(rotation.rows, shift.twelfths))
+    }
+
+    found = report.check(typed_lines(vectors, listed, prefers_decimals: false).join("\n"))
+    expect found is not :problems(_, [])
+    compare(vectors, listed)
+  }
+}
+
+// Some of these are mended by either of two centering lines.
+test "every part of a small face-centered group is reported as the model says" {
+  set_time_limit(120s)
+  other = each(Rotation.twofold.rows, shifted(Rotation.same.rows, [0, 3, 3]))
+  vectors = each(List<Twelfths>(), [[0, 0, 0]], [[6, 6, 0]], [[6, 6, 4], [0, 0, 0]])
+  group = [Rotation.same.rows, other].flat_map(
+    rows => Lattice.all_faces.vectors.map(vector => shifted(rows, vector))
+  )
+  for chosen in 1..256 {
+    compare(
+      vectors,
+      List.filled_by(8, at => at).filter(at => (chosen >> at) & 1 == 1).map(at => group[at]),
+    )
   }
 }
