@@ -1,7 +1,13 @@
 # Notes
 
 ## Open questions
-None. The questions that the owner has settled are at the end.
+- **If two standard centering lines each mend a list, should both be offered?** The ticket on five
+  faults says that at most one can, but two can when a face-centered group has one centering written
+  out as operations. `x,y,z`, `x+1/2,y+1/2,z`, `x+1/4,-y,z+1/4` and `x+3/4,-y+1/2,z+1/4` are closed by
+  `centering 0,1/2,1/2` or by `centering 1/2,0,1/2`. Rule 8 leaves no fix out, so both are offered, in
+  the order that README.md lists them.
+
+The questions that the owner has settled are at the end.
 
 ## Rules that must always hold
 1. Reducing a translation leaves each component from 0 to 11 twelfths, and moves it by whole cells
@@ -17,7 +23,7 @@ None. The questions that the owner has settled are at the end.
    a file stops the watcher.
 7. My files are never changed.
 8. If I make any one fix that I'm offered, my list is reported as a closed group, and no fix of the
-   three kinds (change, add and delete) is left out.
+   three kinds (change, add and delete) is left out, including those to a standard centering line.
 9. I'm told that lines can't be in a group only if that's so, and I'm never told to add an operation
    that can't be in one.
 10. Writing a translation as a decimal in place of its fraction doesn't change my list's report.
@@ -28,6 +34,8 @@ None. The questions that the owner has settled are at the end.
 - A fix never has a coefficient that's too large to be read back.
 - A change may turn an operation into a centering line, or the reverse. So where there's an `add`, a
   line with `0,0,0` or a repeated centering vector can always be changed to the same thing.
+- An `add` of what's missing only rules out adding a standard centering line. Another line may still
+  be changed to one.
 - An operation keeps none of a centering line's components, so in place of one it's written with its
   smallest translation.
 - A file whose check runs out of memory is reported as such, with none of its findings, and the other

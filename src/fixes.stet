@@ -21,33 +21,24 @@ data Flaw { lines: List<Int> = [], missing: Item? = none }
 // missing, `named` is that product, so that it's added in the same form.
 //
 // Only a few lines need trying. A fix has to get rid of the flaw, so it either touches one of the
-// flaw's lines or supplies what's missing. If it supplies that in place of another line, then
-// adding it instead gives a list with a flaw that involves that line, or else a group that can
-// spare it.
+// flaw's lines, or supplies what's missing or a standard centering line. If it supplies that in
+// place of another line, then adding it instead gives a list with a flaw that involves that line,
+// or else a group that can spare it.
 pub fn find(listing: Listing, named: Operation?) -> List<Fix> {
   proved require lists.has_distinct_numbers(listing)
   claim every fix in result { mends(listing, fix) }
 
   flaw = find_flaw(listing) else return []
   spare = spare_vectors(listing.vectors())
-  var fixes = List<Fix>(), suspects = Set.of(flaw.lines)
+  var suspects = Set.of(flaw.lines)
   addition = if named is some(product) { item_of(product) } else { flaw.missing }
-  if addition is some(item) {
-    if find_flaw(with_item(listing, item)) is some(next) {
-      suspects.extend(next.lines)
-    } else {
-      // Removing a spare line changes nothing, so what can be added can also take its place.
-      fixes.push(:add(item))
-      form = closest_form(listing, none, item)
-      proof any_form_will_do(all_vectors(listing), all_operations(listing), form, item)
-      for line in listing.centering_lines {
-        invariant every fix in fixes { mends(listing, fix) }
+  var fixes = if addition is some(item) { fix_by_adding(listing, item, edit suspects) } else { [] }
 
-        if not spare.has(line.vector) { continue }
-        proof spare_line_will_do(listing, line, form)
-        fixes.push(:change(line.line_number, form))
-      }
-    }
+  // Adding what's missing stands alone, but a standard line may still take another line's place.
+  is_mended = not fixes.is_empty()
+  for item in standard_lines_for(listing) {
+    found = fix_by_adding(listing, item, edit suspects)
+    if not is_mended { fixes.append(found) }
   }
 
   // A subgroup's size divides the group's. So of the other lines, a group can only spare one of two
@@ -58,10 +49,52 @@ pub fn find(listing: Listing, named: Operation?) -> List<Fix> {
   if operation_lines.size <= 2 { suspects.extend(operation_lines) }
   if vector_lines.size == 1 { suspects.extend(vector_lines) }
   for line_number in operation_lines + vector_lines {
-    if suspects.has(line_number) and fix_line(listing, line_number) is some(fix) { fixes.push(fix) }
+    if suspects.has(line_number) { fixes.append(fix_line(listing, line_number)) }
   }
 
   fixes.sorted_by(fix => place_of(fix))
+}
+
+// Returns the fixes that add `item`. If there are none, the lines that are in its way become
+// suspects.
+fn fix_by_adding(listing: Listing, item: Item, edit suspects: Set<Int>) -> List<Fix> {
+  proved require lists.has_distinct_numbers(listing)
+  claim every fix in result { mends(listing, fix) }
+
+  if find_flaw(with_item(listing, item)) is some(flaw) {
+    suspects.extend(flaw.lines)
+    return []
+  }
+
+  // Removing a spare line changes nothing, so what can be added can also take its place.
+  var fixes: List<Fix> = [:add(item)]
+  spare = spare_vectors(listing.vectors())
+  form = closest_form(listing, none, item)
+  proof any_form_will_do(all_vectors(listing), all_operations(listing), form, item)
+  for line in listing.centering_lines {
+    invariant every fix in fixes { mends(listing, fix) }
+
+    if not spare.has(line.vector) { continue }
+    proof spare_line_will_do(listing, line, form)
+    fixes.push(:change(line.line_number, form))
+  }
+
+  fixes
+}
+
+// The centering lines of A, B, C and I lattices.
+const standard_lines: List<Item> = [
+  :centering(Translation { x: 0, y: 6, z: 6 }),
+  :centering(Translation { x: 6, y: 0, z: 6 }),
+  :centering(Translation { x: 6, y: 6, z: 0 }),
+  :centering(Translation { x: 6, y: 6, z: 6 }),
+]
+
+// Returns the lines to try on a list that isn't a group, besides what it's missing. Beside another
+// vector, a new one only leaves the centering complete if it's a missing sum. With no other, it can
+// only mend missing products.
+fn standard_lines_for(listing: Listing) -> List<Item> {
+  if listing.vectors().all(vector => vector == no_translation) { standard_lines } else { [] }
 }
 
 // Returns the vectors that any one line could do without: 0,0,0, and those that are repeated.
@@ -86,15 +119,21 @@ table place_of(fix: Fix) -> (Int, Int) {
   :delete(line_number)    => (2, line_number)
 }
 
-// A line has at most one fix, since a list that's one line short of a group lacks only that line.
-fn fix_line(listing: Listing, line_number: Int) -> Fix? {
-  claim if result is some(fix) { mends(listing, fix) }
+// A list that's one line short of a group lacks only that line, so there's one thing that's missing
+// to try. Failing that, two standard lines may each give the same group.
+fn fix_line(listing: Listing, line_number: Int) -> List<Fix> {
+  claim every fix in result { mends(listing, fix) }
 
   rest = without_line(listing, line_number)
-  flaw = find_flaw(rest) else return :delete(line_number)
+  flaw = find_flaw(rest) else return [:delete(line_number)]
+  missing = flaw.missing else return []
   typed = listing.entries.first_where(entry => entry.line_number == line_number)?.operation
-  item = closest_form(rest, typed, try flaw.missing)
-  if find_flaw(with_item(rest, item)) is none { :change(line_number, item) } else { none }
+  item = closest_form(rest, typed, missing)
+  if find_flaw(with_item(rest, item)) is none { return [:change(line_number, item)] }
+
+  standard_lines_for(rest)
+    .filter(line => find_flaw(with_item(copy rest, line)) is none)
+    .map(line => Fix.change(line_number, line))
 }
 
 fn find_flaw(listing: Listing) -> Flaw? {

@@ -322,3 +322,17 @@ test "no centering is offered for a line that can be deleted, or beside another 
 
     """
 }
+
+test "if two centering lines each mend a list, both are offered" {
+  expect fixes_for("x,y,z x+1/2,y+1/2,z x+1/4,-y,z+1/4 x+3/4,-y+1/2,z+1/4")
+    == ["add centering 0,1/2,1/2", "add centering 1/2,0,1/2"]
+}
+
+test "a line may be changed to a centering line though an operation could be added" {
+  expect fixes_for("x,y,z x+1/4,-y,z+1/4 x+1/2,y,z+1/2") == [
+    "change line 1 to centering 1/2,0,1/2",
+    "change line 3 to centering 1/2,0,1/2",
+    "add x+3/4,-y,z+3/4",
+    "delete line 2",
+  ]
+}
