@@ -336,3 +336,23 @@ test "a line may be changed to a centering line though an operation could be add
     "delete line 2",
   ]
 }
+
+test "a centered list that's written out in full gets its duplicates, and no fix" {
+  lines = "x,y,z -x,-y,-z x,y+1/2,z+1/2 -x,-y+1/2,-z+1/2 x+1/2,y,z+1/2 -x+1/2,-y,-z+1/2"
+    + " x+1/2,y+1/2,z -x+1/2,-y+1/2,-z c:0,1/2,1/2 c:1/2,0,1/2 c:1/2,1/2,0"
+  expect printed(lines) == """
+    a.sym: 2 problems
+      duplicates: line 1 (x,y,z) = line 3 (x,y+1/2,z+1/2) = line 5 (x+1/2,y,z+1/2) = line 7 (x+1/2,y+1/2,z)
+      duplicates: line 2 (-x,-y,-z) = line 4 (-x,-y+1/2,-z+1/2) = line 6 (-x+1/2,-y,-z+1/2) = line 8 (-x+1/2,-y+1/2,-z)
+
+    """
+}
+
+test "each line with a rounded decimal is pointed out, and there's no fix" {
+  expect printed("x,y,z -Y,X-Y,0.33333+Z -X+Y,-X,0.66667+Z") == """
+    a.sym: 2 problems
+      line 2: a translation has to be a whole number of twelfths
+      line 3: a translation has to be a whole number of twelfths
+
+    """
+}
