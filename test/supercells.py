@@ -1,6 +1,7 @@
 #!/usr/bin/env python3
 # Times the built program, $PROGRAM, on supercells that list every operation and centering lines too.
 import os
+import random
 import subprocess
 from itertools import permutations, product
 from pathlib import Path
@@ -48,3 +49,24 @@ for shifts in [[shift for shift in grid(2) if sum(shift) % 4 == 0], grid(2)]:
     assert all(line.startswith("  duplicates: ") for line in report[1:])
     allowed = time_allowed(operations)
     assert seconds <= allowed, f"{len(operations)} operations took {seconds:.1f} s, not {allowed:.1f}"
+
+# Duplicates never make a list slower, whatever the centering, the order of the lines or the slip.
+operations = cubic_operations(grid(3))
+allowed = time_allowed(operations)
+centerings = {
+    "all faces": [vector for vector in grid(6) if sum(vector) % 12 == 0],
+    "halves": grid(6),
+    "quarters": grid(3),
+    "a plane, which the rotations don't suit": [vector for vector in grid(3) if vector[2] == 0],
+}
+slips = {
+    "no slip": operations,
+    "a mistyped line": operations[1:] + ["-y+1/3,x,z"],
+    "a missing matrix": [line for at, line in enumerate(operations) if at % 48 != 7],
+}
+shuffler = random.Random(1)
+for (centering, vectors), (slip, listed) in product(centerings.items(), slips.items()):
+    lines = listed + centering_lines(vectors)
+    shuffler.shuffle(lines)
+    _, seconds = check(lines)
+    assert seconds <= allowed, f"{centering}, with {slip}, took {seconds:.1f} s, not {allowed:.1f}"
