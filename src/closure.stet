@@ -1,4 +1,5 @@
 // What keeps a list of operations from being a group. Operations are named by their positions.
+import ./groups
 import ./lattice { Centering }
 import ./operations { Operation, Symmetry, compose }
 import ./translations { is_whole_cells }
@@ -174,15 +175,37 @@ fn products_outside(
     every b in listed { is_known(centering, present, result, compose(a, b)) }
   }
 
-  var missing = Map<Operation, Product>()
+  var missing = Map<Operation, Product>(), tried = Map<Operation, Size>()
   for second in 0..listed.size {
     invariant are_missing(centering, listed, present, missing)
+    invariant every class, at in tried { at < second and class_of(centering, listed[at]) == class }
     invariant every i in 0..second {
       every j in 0..listed.size {
         is_known(centering, present, missing, compose(listed[i], listed[j]))
       }
     }
 
+    // Duplicates give the same products when they come second. That needn't be so when they come
+    // first, since the other operation may not suit the centering.
+    second_class = class_of(centering, listed[second])
+    if tried.get(second_class) is some(earlier) {
+      prove every j in 0..listed.size {
+        class_of(centering, compose(listed[second], listed[j]))
+          == class_of(centering, compose(listed[earlier], listed[j]))
+      } by {
+        classes_match(centering, listed[second], listed[earlier])
+        groups.cancels(centering, listed[second], listed[earlier], listed[j])
+        classes_match(
+          centering,
+          compose(listed[second], listed[j]),
+          compose(listed[earlier], listed[j]),
+        )
+      }
+
+      continue
+    }
+
+    tried[second_class] = second
     for first in 0..listed.size {
       invariant are_missing(centering, listed, present, missing)
       invariant every i in 0..second {

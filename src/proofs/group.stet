@@ -120,7 +120,7 @@ proof fn shift_moves_across(a: Symmetry, b: Symmetry, c: Symmetry) {
   operations.rotation_is_linear(a.matrix, b.translation.minus(c.translation), c.translation)
 }
 
-proof fn cancels(centering: Centering, a: Symmetry, b: Symmetry, first: Symmetry) {
+pub proof fn cancels(centering: Centering, a: Symmetry, b: Symmetry, first: Symmetry) {
   claim are_alike(centering, compose(a, first), compose(b, first)) == are_alike(centering, a, b)
 
   operations.matrices_cancel(a, b, first)
