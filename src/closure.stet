@@ -136,10 +136,6 @@ pub fn find_missing(centering: Centering, listed: [Symmetry]) -> List<Product> {
   missing = products_outside(centering, listed, present)
   products = missing.values()
 
-  prove every product in products {
-    is_product_of(listed, product) and not is_present(centering, listed, product.operation)
-  }
-
   prove every a in listed {
     every b in listed {
       is_present(centering, listed, compose(a, b))

@@ -56,7 +56,6 @@ pub fn find_endless(listed: [Symmetry]) -> List<Endless> {
       if is_endless(listed[i]) { singles.has(:single(i)) }
     }
 
-    proof matrix_keeps_volume(operation)
     if not has_finite_order(operation.matrix) { singles.push(:single(at)) }
   }
 

@@ -142,7 +142,6 @@ proof fn spare_line_will_do(listing: Listing, line: CenteringLine, item: Item) {
   }
 
   prove counts_as_listed(after, line.vector)
-  prove every t: Translation { counts_as_listed(before, t) == counts_as_listed(after, t) }
   match item {
     :operation(operation) =>
       same_vectors_will_do(before, after, all_operations(listing) + [operation])

@@ -124,6 +124,8 @@ pub proof fn cancels(centering: Centering, a: Symmetry, b: Symmetry, first: Symm
   claim are_alike(centering, compose(a, first), compose(b, first)) == are_alike(centering, a, b)
 
   operations.matrices_cancel(a, b, first)
+
+  // Equal matrices turn `first`'s translation alike, so it drops out of the difference.
   prove if a.matrix == b.matrix {
     compose(a, first).translation.minus(compose(b, first).translation)
       == a.translation.minus(b.translation)

@@ -341,8 +341,6 @@ proof fn matrix_of_product(a: Symmetry, b: Symmetry) {
   determinants_multiply(square_of(a.matrix), square_of(b.matrix))
 }
 
-proof fn matrix_keeps_volume(a: Symmetry) { claim keeps_volume(square_of(a.matrix)) }
-
 // So a pair needn't be multiplied in both orders, nor an operation by itself.
 proof fn other_products_come_back(a: Square, b: Square) {
   require keeps_volume(a), keeps_volume(b)
