@@ -1,14 +1,5 @@
 # Notes
 
-## Open questions
-- **If two standard centering lines each mend a list, should both be offered?** The ticket on five
-  faults says that at most one can, but two can when a face-centered group has one centering written
-  out as operations. `x,y,z`, `x+1/2,y+1/2,z`, `x+1/4,-y,z+1/4` and `x+3/4,-y+1/2,z+1/4` are closed by
-  `centering 0,1/2,1/2` or by `centering 1/2,0,1/2`. Rule 8 leaves no fix out, so both are offered, in
-  the order that README.md lists them.
-
-The questions that the owner has settled are at the end.
-
 ## Rules that must always hold
 1. Reducing a translation leaves each component from 0 to 11 twelfths, and moves it by whole cells
    only.
@@ -36,6 +27,8 @@ The questions that the owner has settled are at the end.
   line with `0,0,0` or a repeated centering vector can always be changed to the same thing.
 - An `add` of what's missing only rules out adding a standard centering line. Another line may still
   be changed to one.
+- If two standard centering lines each mend a list, both are offered, in the order that README.md
+  lists them.
 - An operation keeps none of a centering line's components, so in place of one it's written with its
   smallest translation.
 - A file whose check runs out of memory is reported as such, with none of its findings, and the other
