@@ -8,26 +8,45 @@ const after_save = 50ms
 // the file open or makes a hard link, so the file is also checked once it has been left alone.
 const after_unfinished_change = 1s
 
-pub type Schedule { due_times: Map<Text, MonotonicTime> = Map() }
+type DueTimes = Map<Text, MonotonicTime>
+
+pub type Schedule { due_times: DueTimes = Map() }
 
 pub fn Schedule.new() -> Schedule { Schedule {} }
 
+// Takes in a change that the watch has reported.
 pub fn Schedule.note(edit self, name: Str, kind: ChangeKind, now: MonotonicTime) {
-  // The file is checked within a second, or when it was going to be. No other file is put off.
-  claim @due_times.get(name) is some(time)
-    and (time <= now + 1s or (old @due_times).get(name) == time)
-  claim every other: Text {
-    other == name or @due_times.get(other) == (old @due_times).get(other)
-  }
+  claim is_scheduled(old @due_times, @due_times, name, now)
 
   match kind {
     :created | :written => @due_times[name] = now + after_unfinished_change
 
     // This comes both during a save and after one, so it neither hurries a check nor delays it.
-    :metadata_changed => if not @due_times.has(name) { @due_times[name] = now + after_save }
+    :metadata_changed => @check_soon_unless_waiting(name, now)
     :closed_after_write | :moved_here | :moved_away | :removed | :events_lost | :unreadable
-      | :watch_ended => @due_times[name] = now + after_save
+      | :watch_ended => @check_soon(name, now)
   }
+}
+
+// Checks a file as if it had just been saved, even if it was waiting for its close.
+pub fn Schedule.check_soon(edit self, name: Str, now: MonotonicTime) {
+  claim is_scheduled(old @due_times, @due_times, name, now)
+
+  @due_times[name] = now + after_save
+}
+
+// A file that's already waiting keeps its time, so one that's half written isn't checked early.
+pub fn Schedule.check_soon_unless_waiting(edit self, name: Str, now: MonotonicTime) {
+  claim is_scheduled(old @due_times, @due_times, name, now)
+
+  if not @due_times.has(name) { @check_soon(name, now) }
+}
+
+// The file is checked within a second, or when it was going to be. No other file is put off.
+spec fn is_scheduled(before: DueTimes, after: DueTimes, name: Str, now: MonotonicTime) -> Bool {
+  after.get(name) is some(time)
+    and (time <= now + 1s or before.get(name) == time)
+    and every other: Text { other == name or after.get(other) == before.get(other) }
 }
 
 // Removes and returns the files whose time has come, in order of name.

@@ -14,6 +14,17 @@ test "a finished save is checked soon, and an unfinished one later" {
   expect wait_after([:closed_after_write, :written]) == 1s
 }
 
+test "asking for a check may hurry a file that's being written, or leave it waiting" {
+  now = Clock.monotonic()
+  var schedule = Schedule()
+  for name in ["hurried.sym", "left.sym"] { schedule.note(name, :written, now) }
+  schedule.check_soon("hurried.sym", now)
+  for name in ["left.sym", "new.sym"] { schedule.check_soon_unless_waiting(name, now) }
+
+  expect schedule.take_due(now + 50ms) == ["hurried.sym", "new.sym"]
+  expect schedule.take_due(now + 1s) == ["left.sym"]
+}
+
 test "a busy file doesn't hold up the others, and each is taken once" {
   start = Clock.monotonic()
   var schedule = Schedule()

@@ -106,7 +106,7 @@ fn Watcher.note_all(edit self) {
   for (name, reason) in contents.unreadable_folders { @note_unreadable(name, reason) }
 
   now = Clock.monotonic()
-  for name in contents.lists + @reported.keys() { @schedule.note(name, :events_lost, now) }
+  for name in contents.lists + @reported.keys() { @schedule.check_soon(name, now) }
 }
 
 fn Watcher.poll(edit self) {
@@ -117,7 +117,9 @@ fn Watcher.poll(edit self) {
   // Nor does it hear of a write through another hard link, or of the mode of a folder above its
   // own.
   for name, seen in @reported {
-    if needs_check(@top, name, seen) { @schedule.note(name, :metadata_changed, Clock.monotonic()) }
+    if needs_check(@top, name, seen) {
+      @schedule.check_soon_unless_waiting(name, Clock.monotonic())
+    }
   }
 
   // The watch says when a folder that was denied can be read, but not when another failure ends.
@@ -137,7 +139,7 @@ fn Watcher.retry_folder(edit self, folder: Str) {
     @unreadable_folders.swap_remove(folder)
   }
 
-  for name in contents.lists { @schedule.note(name, :metadata_changed, Clock.monotonic()) }
+  for name in contents.lists { @schedule.check_soon_unless_waiting(name, Clock.monotonic()) }
 }
 
 fn needs_check(top: Path, name: Str, seen: Seen) -> Bool {
