@@ -19,6 +19,8 @@ pub fn is_below(name: Str, folder: Str) -> Bool {
   folder.is_empty() or name.starts_with("{folder}/")
 }
 
+pub fn is_at_or_below(name: Str, folder: Str) -> Bool { name == folder or is_below(name, folder) }
+
 pub fn scan(top: Path) -> Contents { scan_part(top, "") }
 
 // Finds the lists below `folder`, and enters no other folders but those on the way to it.
@@ -26,7 +28,7 @@ pub fn scan_part(top: Path, folder: Str) -> Contents {
   var unreadable_folders = List<(Text, FsError)>()
   entries = io.walk(
     top,
-    enter: name => not is_hidden(name) and (is_below(name, folder) or is_below("{folder}/", name)),
+    enter: name => not is_hidden(name) and (is_below(name, folder) or is_at_or_below(folder, name)),
     on_failure: (name, e) => unreadable_folders.push((name, e.reason)),
   )
 

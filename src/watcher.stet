@@ -1,11 +1,12 @@
 // Checks every list in a folder, and then checks each one again whenever it changes.
 import file_watch { TreeWatch }
-import system { FsError }
+import system
 import tasks
-import unix { Change, Metadata }
+import unix { Change, ChangeKind, Metadata }
 import ./folders { Reading, Stamp, is_below }
 import ./output
 import ./schedule { Schedule }
+import ./unreadable { UnreadableFolders }
 
 pub type FolderGone {}
 
@@ -21,8 +22,8 @@ type Watcher {
   top_at_start: Metadata,
   watch: TreeWatch,
   schedule: Schedule,
+  unreadable_folders: UnreadableFolders,
   reported: Map<Text, Seen> = Map(),
-  unreadable_folders: Map<Text, FsError> = Map(),
 }
 
 pub fn run(top: Path) {
@@ -33,7 +34,14 @@ pub fn run(top: Path) {
 
   top_at_start = folders.describe_top(top)
   watch = file_watch.watch_tree_filtered(top, [], is_ignored)
-  var watcher = Watcher { top, top_at_start, watch, schedule: Schedule() }
+  var watcher = Watcher {
+    top,
+    top_at_start,
+    watch,
+    schedule: Schedule(),
+    unreadable_folders: UnreadableFolders(top),
+  }
+
   watcher.note_all()
   Log.line("symwatch: watching the .sym files in {top.display()}")
 
@@ -65,28 +73,17 @@ fn Watcher.note(edit self, change: Change) {
   match change.kind {
     :watch_ended => fail FolderGone {}
     :events_lost => @note_all()
-    :unreadable => @note_unreadable(name, :denied)
-
-    // The watch passes over a folder whose path is too long, and may announce a folder twice.
-    :created | :moved_here if change.is_folder => {
-      if @unreadable_folders.get(name) != :invalid and folders.is_too_deep(@top, name) {
-        @note_unreadable(name, :invalid)
-      }
+    :unreadable => @unreadable_folders.note_denied(name)
+    :created | :moved_here if change.is_folder => @unreadable_folders.note_arrival(name)
+    :removed | :moved_away if change.is_folder => {
+      @note_lists_below(name, change.kind, now)
+      @unreadable_folders.note_departure(name)
     }
+    :metadata_changed if change.is_folder => {
+      @note_lists_below(name, change.kind, now)
 
-    // One change stands for all that was in a folder, and a folder's mode decides whether that can
-    // be read.
-    :removed | :moved_away | :metadata_changed if change.is_folder => {
-      for list, _ in @reported {
-        if is_below(list, name) { @schedule.note(list, change.kind, now) }
-      }
-
-      if change.kind is not :metadata_changed {
-        @unreadable_folders.retain((folder, _) => not is_below("{folder}/", name))
-      } else if @unreadable_folders.any((folder, _) => is_below(folder, name)) {
-        // The watch only tries a folder again when its own mode changes, and not its parent's.
-        @watch.rescan()
-      }
+      // The watch only tries a folder again when its own mode changes, and not its parent's.
+      if @unreadable_folders.has_any_below(name) { @watch.rescan() }
     }
     else => if not change.is_folder and folders.is_list(name) {
       @schedule.note(name, change.kind, now)
@@ -94,16 +91,18 @@ fn Watcher.note(edit self, change: Change) {
   }
 }
 
-fn Watcher.note_unreadable(edit self, folder: Str, reason: FsError) {
-  @unreadable_folders[folder] = reason
-  output.show(folder, folders.unreadable(reason))
+// One change stands for all that was in a folder, and a folder's mode decides whether that can be
+// read.
+fn Watcher.note_lists_below(edit self, folder: Str, kind: ChangeKind, now: MonotonicTime) {
+  for name, _ in @reported {
+    if is_below(name, folder) { @schedule.note(name, kind, now) }
+  }
 }
 
 // Any file may have been saved or removed without our being told.
 fn Watcher.note_all(edit self) {
   contents = folders.scan(@top)
-  @unreadable_folders.clear()
-  for (name, reason) in contents.unreadable_folders { @note_unreadable(name, reason) }
+  @unreadable_folders.note_scan(contents)
 
   now = Clock.monotonic()
   for name in contents.lists + @reported.keys() { @schedule.check_soon(name, now) }
@@ -122,24 +121,9 @@ fn Watcher.poll(edit self) {
     }
   }
 
-  // The watch says when a folder that was denied can be read, but not when another failure ends.
-  // A path that's too long stays so.
-  for folder, reason in copy @unreadable_folders {
-    if reason is not :denied | :invalid { @retry_folder(folder) }
+  for name in @unreadable_folders.retry() {
+    @schedule.check_soon_unless_waiting(name, Clock.monotonic())
   }
-}
-
-fn Watcher.retry_folder(edit self, folder: Str) {
-  contents = folders.scan_part(@top, folder) catch _ { return }
-  for (name, reason) in contents.unreadable_folders {
-    if @unreadable_folders.get(name) != reason { @note_unreadable(name, reason) }
-  }
-
-  if contents.unreadable_folders.all(((name, _)) => is_below(name, folder)) {
-    @unreadable_folders.swap_remove(folder)
-  }
-
-  for name in contents.lists { @schedule.check_soon_unless_waiting(name, Clock.monotonic()) }
 }
 
 fn needs_check(top: Path, name: Str, seen: Seen) -> Bool {
