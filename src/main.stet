@@ -4,7 +4,8 @@
 import cli
 import io
 import system
-import ./folders { Checked }
+import ./checks { Checked }
+import ./folders
 import ./output
 import ./watcher
 
@@ -19,13 +20,11 @@ claim never uses programs
 claim never uses Stdout except [output.show, output.show_removed, cli.read, cli.report]
 
 claim before output.show(name, shown) {
-  (last folders.check(_, name) returned checked
-      and checked is some(found)
-      and found.report == shown)
-    or folders.unreadable returned shown
+  (last checks.check(_, name) returned checked and checked is some(found) and found.report == shown)
+    or checks.unreadable returned shown
 }
 
-claim before output.show_removed(name) { last folders.check(_, name) returned none }
+claim before output.show_removed(name) { last checks.check(_, name) returned none }
 
 // Watches the .sym files in a folder, and says whether each lists a closed group of operations.
 data Options {
@@ -43,7 +42,7 @@ fn check_once(top: Path) -> u8 {
         and not found.lists.is_empty()
         and found.unreadable_folders.is_empty()
         and every name in found.lists {
-          folders.check(top, name) returned some(Checked { report: :group(_, _), .. })
+          checks.check(top, name) returned some(Checked { report: :group(_, _), .. })
         }
     }
   }
@@ -54,9 +53,7 @@ fn check_once(top: Path) -> u8 {
   }
 
   contents = folders.scan(top)
-  for (name, reason) in contents.unreadable_folders {
-    output.show(name, folders.unreadable(reason))
-  }
+  for (name, reason) in contents.unreadable_folders { output.show(name, checks.unreadable(reason)) }
 
   if contents.lists.is_empty() { return stop("there are no .sym files in {top.display()}") }
 
@@ -64,11 +61,11 @@ fn check_once(top: Path) -> u8 {
   for at, name in contents.lists {
     invariant if all_are_groups {
       contents.unreadable_folders.is_empty() and every i in 0..at {
-        folders.check(top, contents.lists[i]) returned some(Checked { report: :group(_, _), .. })
+        checks.check(top, contents.lists[i]) returned some(Checked { report: :group(_, _), .. })
       }
     }
 
-    result = folders.check(top, name)?.report else folders.unreadable(:missing)
+    result = checks.check(top, name)?.report else checks.unreadable(:missing)
     output.show(name, result)
     if result is :problems(_, _) { all_are_groups = false }
   }

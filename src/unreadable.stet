@@ -1,6 +1,7 @@
 // Looks after the subfolders that the watcher can't read: it reports them, tries them again, and
 // forgets them when they leave.
 import system { FsError }
+import ./checks
 import ./folders { Contents, is_at_or_below, is_below }
 import ./output
 
@@ -69,5 +70,5 @@ pub fn UnreadableFolders.retry(edit self) -> List<Text> {
 
 fn UnreadableFolders.report(edit self, folder: Str, obstacle: Obstacle) {
   @obstacles[folder] = obstacle
-  output.show(folder, folders.unreadable(reason_for(obstacle)))
+  output.show(folder, checks.unreadable(reason_for(obstacle)))
 }

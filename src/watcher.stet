@@ -3,7 +3,9 @@ import file_watch { TreeWatch }
 import system
 import tasks
 import unix { Change, ChangeKind, Metadata }
-import ./folders { Reading, Stamp, is_below }
+import ./changes { Seen }
+import ./checks
+import ./folders { is_below }
 import ./output
 import ./schedule { Schedule }
 import ./unreadable { UnreadableFolders }
@@ -12,9 +14,6 @@ pub type FolderGone {}
 
 // How often the watcher looks for the changes that Linux doesn't report.
 const poll_interval = 1s
-
-// A file as it was at its last check.
-data Seen { stamp: Stamp, reading: Reading }
 
 // `reported` has the files that the user last heard of as being there.
 type Watcher {
@@ -56,9 +55,9 @@ pub fn run(top: Path) {
 
     now = Clock.monotonic()
     time_limit = min(watcher.schedule.time_to_next(now), max(next_poll - now, 0s))
-    changes =
+    batch =
       tasks.limit_waits(time_limit, () => watcher.watch.next_skipping(is_ignored)) else continue
-    for change in changes { watcher.note(change) }
+    for change in batch { watcher.note(change) }
   }
 }
 
@@ -116,7 +115,7 @@ fn Watcher.poll(edit self) {
   // Nor does it hear of a write through another hard link, or of the mode of a folder above its
   // own.
   for name, seen in @reported {
-    if needs_check(@top, name, seen) {
+    if changes.needs_check(@top, name, seen) {
       @schedule.check_soon_unless_waiting(name, Clock.monotonic())
     }
   }
@@ -126,33 +125,15 @@ fn Watcher.poll(edit self) {
   }
 }
 
-fn needs_check(top: Path, name: Str, seen: Seen) -> Bool {
-  if folders.stamp(top, name) != seen.stamp { return true }
-
-  match seen.reading {
-    // A write through a memory map may leave the stamp as it was, so only the bytes show it.
-    :bytes(checked) => folders.digest(top, name) is some(now) and now != checked
-    :failed(_) => true
-    :too_large => false
-  }
-}
-
-// The read has failed as it did before, and the file isn't known to have changed since.
-fn is_same_failure(last: Seen, now: Seen) -> Bool {
-  has_changed =
-    last.stamp is :file(_, _, _, _) and now.stamp is :file(_, _, _, _) and now.stamp != last.stamp
-  now.reading is :failed(_) and now.reading == last.reading and not has_changed
-}
-
 fn Watcher.recheck(edit self, name: Str) {
   // The stamp is taken first, so that a change during the check makes it out of date.
-  claim before folders.check(top, checked) { folders.stamp(top, checked) returned _ }
-  claim folders.stamp.calls.size <= 1
+  claim before checks.check(top, checked) { changes.stamp(top, checked) returned _ }
+  claim changes.stamp.calls.size <= 1
 
-  stamp = folders.stamp(@top, name)
-  if folders.check(@top, name) is some(checked) {
+  stamp = changes.stamp(@top, name)
+  if checks.check(@top, name) is some(checked) {
     now = Seen { stamp, reading: checked.reading }
-    is_repeat = @reported.get(name) is some(last) and is_same_failure(last, now)
+    is_repeat = @reported.get(name) is some(last) and changes.is_same_failure(last, now)
     @reported[name] = now
     if not is_repeat { output.show(name, checked.report) }
   } else if @reported.swap_remove(name) is not none {
