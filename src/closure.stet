@@ -1,5 +1,5 @@
-// What keeps a list of operations from being a group. Operations are named by their positions.
-import ./groups
+// Compares operations up to centering, and lists all of a list's duplicates and missing products
+// for its report. Operations are named by their positions.
 import ./lattice { Centering }
 import ./operations { Operation, Symmetry, compose }
 import ./translations { is_whole_cells }
@@ -21,6 +21,24 @@ pub proof fn classes_match(centering: Centering, a: Operation, b: Operation) {
   claim (class_of(centering, a) == class_of(centering, b)) == are_alike(centering, a, b)
 
   lattice.representatives_match(centering, a.translation, b.translation)
+}
+
+pub proof fn alike_by_difference(centering: Centering, a: Operation, b: Operation) {
+  claim are_alike(centering, a, b)
+    == (a.matrix == b.matrix and centering.vectors.has(a.translation.minus(b.translation)))
+}
+
+// Two operations are alike exactly when their products with the same first one are.
+pub proof fn cancels(centering: Centering, a: Symmetry, b: Symmetry, first: Symmetry) {
+  claim are_alike(centering, compose(a, first), compose(b, first)) == are_alike(centering, a, b)
+
+  operations.matrices_cancel(a, b, first)
+
+  // Equal matrices turn `first`'s translation alike, so it drops out of the difference.
+  prove if a.matrix == b.matrix {
+    compose(a, first).translation.minus(compose(b, first).translation)
+      == a.translation.minus(b.translation)
+  }
 }
 
 // Returns each group of two or more operations that duplicate one another.
@@ -190,7 +208,7 @@ fn products_outside(
           == class_of(centering, compose(listed[earlier], listed[j]))
       } by {
         classes_match(centering, listed[second], listed[earlier])
-        groups.cancels(centering, listed[second], listed[earlier], listed[j])
+        cancels(centering, listed[second], listed[earlier], listed[j])
         classes_match(
           centering,
           compose(listed[second], listed[j]),

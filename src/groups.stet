@@ -1,5 +1,7 @@
 // Decides whether a list of operations is a group.
-import ./closure { Product, are_alike, class_of, classes_match, is_present }
+import ./closure {
+  Product, alike_by_difference, are_alike, cancels, class_of, classes_match, is_present,
+}
 import ./lattice { Centering }
 import ./operations { Operation, Symmetry, compose, identity, rotate }
 import ./translations { Translation }
@@ -36,6 +38,10 @@ spec fn fits_centering(centering: Centering, listed: [Symmetry], operation: Symm
   every vector in centering.vectors {
     is_present(centering, listed, after_shift(operation, vector))
   }
+}
+
+spec fn suits_centering(centering: Centering, listed: [Symmetry]) -> Bool {
+  every operation in listed { fits_centering(centering, listed, operation) }
 }
 
 spec fn is_misfit(centering: Centering, listed: [Symmetry], misfit: Misfit) -> Bool {
@@ -196,8 +202,7 @@ fn find_misfits(centering: Centering, listed: [Symmetry]) -> List<Misfit> {
     fits_centering(centering, listed, operation) or any misfit in result { misfit.at == at }
   }
 
-  claim result.is_empty()
-    == every operation in listed { fits_centering(centering, listed, operation) }
+  claim result.is_empty() == suits_centering(centering, listed)
 
   present = closure.classes_of(centering, listed)
   var misfits = List<Misfit>()

@@ -67,7 +67,7 @@ proof fn any_centering_will_do(vectors: [Translation], centering: Centering, lis
     prove every a: Operation {
       every b: Operation { are_alike(centering, a, b) == are_alike(other, a, b) }
     } by {
-      groups.alike_by_difference(centering, a, b)
+      closure.alike_by_difference(centering, a, b)
     }
 
     prove every a: Operation {

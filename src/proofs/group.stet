@@ -41,7 +41,7 @@ proof fn has_identity(centering: Centering, listed: [Symmetry]) {
 
 proof fn closed_with_centering(centering: Centering, listed: [Symmetry]) {
   require has_products(centering, listed)
-  require every operation in listed { fits_centering(centering, listed, operation) }
+  require suits_centering(centering, listed)
   claim is_closed(centering, listed)
 
   prove every a: Symmetry {
@@ -58,7 +58,7 @@ proof fn closed_with_centering(centering: Centering, listed: [Symmetry]) {
 // `b` is a listed operation and then a centering vector. That vector can be taken as part of `a`.
 proof fn product_is_present(centering: Centering, listed: [Symmetry], a: Symmetry, b: Symmetry) {
   require has_products(centering, listed)
-  require every operation in listed { fits_centering(centering, listed, operation) }
+  require suits_centering(centering, listed)
   require is_present(centering, listed, a), is_present(centering, listed, b)
   claim is_present(centering, listed, compose(a, b))
 
@@ -80,7 +80,7 @@ proof fn product_is_present(centering: Centering, listed: [Symmetry], a: Symmetr
 proof fn group_passes(centering: Centering, listed: [Symmetry]) {
   require listed.size > 0, has_no_duplicates(centering, listed), is_closed(centering, listed)
   claim has_products(centering, listed)
-  claim every operation in listed { fits_centering(centering, listed, operation) }
+  claim suits_centering(centering, listed)
 
   prove every a in listed { is_present(centering, listed, a) }
 
@@ -108,32 +108,11 @@ proof fn alike_in_turn(centering: Centering, a: Operation, b: Operation, c: Oper
   classes_match(centering, b, c)
 }
 
-pub proof fn alike_by_difference(centering: Centering, a: Operation, b: Operation) {
-  claim are_alike(centering, a, b)
-    == (a.matrix == b.matrix and centering.vectors.has(a.translation.minus(b.translation)))
-}
-
 proof fn shift_moves_across(a: Symmetry, b: Symmetry, c: Symmetry) {
   require b.matrix == c.matrix
   claim compose(a, b) == compose(after_shift(a, b.translation.minus(c.translation)), c)
 
   operations.rotation_is_linear(a.matrix, b.translation.minus(c.translation), c.translation)
-}
-
-pub proof fn cancels(centering: Centering, a: Symmetry, b: Symmetry, first: Symmetry) {
-  claim are_alike(centering, compose(a, first), compose(b, first)) == are_alike(centering, a, b)
-
-  operations.matrices_cancel(a, b, first)
-
-  // Equal matrices turn `first`'s translation alike, so it drops out of the difference.
-  prove if a.matrix == b.matrix {
-    compose(a, first).translation.minus(compose(b, first).translation)
-      == a.translation.minus(b.translation)
-  }
-}
-
-spec fn suits_centering(centering: Centering, listed: [Symmetry]) -> Bool {
-  every operation in listed { fits_centering(centering, listed, operation) }
 }
 
 // `positions` has the class of each operation before `end`, and no others.
