@@ -1,4 +1,6 @@
-// Decides whether a list of operations is a group.
+// Decides whether a list of operations is a group. `find_flaw` gives the verdict, both on a file
+// and on each fix that's tried. The searches for all of a list's problems only explain that
+// verdict.
 import ./closure {
   Product, alike_by_difference, are_alike, cancels, class_of, classes_match, is_present,
 }
@@ -10,12 +12,6 @@ part proofs/group
 
 // The operation at `at` turns a centering vector into a translation that the list doesn't have.
 pub data Misfit { at: Size, vector: Translation }
-
-pub data Findings { duplicates: List<List<Size>>, missing: List<Product>, misfits: List<Misfit> }
-
-pub fn Findings.is_group(self) -> Bool {
-  @duplicates.is_empty() and @missing.is_empty() and @misfits.is_empty()
-}
 
 // This covers all that the list stands for: each operation, plus any centering vector.
 pub spec fn is_closed(centering: Centering, listed: [Symmetry]) -> Bool {
@@ -51,50 +47,6 @@ spec fn is_misfit(centering: Centering, listed: [Symmetry], misfit: Misfit) -> B
     and not is_present(centering, listed, after_shift(listed[misfit.at], misfit.vector))
 }
 
-pub fn check(centering: Centering, listed: [Symmetry]) -> Findings {
-  require listed.size > 0
-  claim result.duplicates == closure.find_duplicates(centering, listed)
-  claim result.missing == closure.find_missing(centering, listed)
-  claim every misfit in result.misfits { is_misfit(centering, listed, misfit) }
-  claim every at, operation in listed {
-    fits_centering(centering, listed, operation) or any misfit in result.misfits { misfit.at == at }
-  }
-
-  claim result.is_group() == (has_no_duplicates(centering, listed) and is_closed(centering, listed))
-  claim if result.duplicates.is_empty() and result.missing.is_empty() {
-    is_present(centering, listed, identity)
-  }
-
-  findings = Findings {
-    duplicates: closure.find_duplicates(centering, listed),
-    missing: closure.find_missing(centering, listed),
-    misfits: find_misfits(centering, listed),
-  }
-
-  prove if findings.duplicates.first() is some(group) {
-    (i, j) = (max(group[0], group[1]), min(group[0], group[1]))
-    j < i and group.has(i) and group.has(j) and are_alike(centering, listed[i], listed[j])
-  }
-
-  prove if findings.duplicates.is_empty() and findings.missing.is_empty() {
-    is_present(centering, listed, identity)
-  } by {
-    has_identity(centering, listed)
-  }
-
-  prove if findings.is_group() { is_closed(centering, listed) } by {
-    closed_with_centering(centering, listed)
-  }
-
-  prove if findings.duplicates.is_empty() and is_closed(centering, listed) {
-    findings.is_group()
-  } by {
-    group_passes(centering, listed)
-  }
-
-  findings
-}
-
 // One reason why a list isn't a group.
 pub type Flaw = duplicates(Size, Size) | missing(Product) | misfit(Size)
 
@@ -102,7 +54,7 @@ pub spec fn is_lacked(centering: Centering, listed: [Symmetry], product: Product
   closure.is_product_of(listed, product) and not is_present(centering, listed, product.operation)
 }
 
-// Returns none for a group. This is far quicker than `check`, as it doesn't multiply every pair.
+// Returns none for a group. It stops at the first flaw, and doesn't multiply every pair.
 pub fn find_flaw(centering: Centering, listed: [Symmetry]) -> Flaw? {
   require listed.size > 0
   claim (result is none) == (has_no_duplicates(centering, listed) and is_closed(centering, listed))
@@ -181,22 +133,9 @@ fn find_one_missing(
   none
 }
 
-// For a list that adding products could never complete.
-pub fn check_without_products(centering: Centering, listed: [Symmetry]) -> Findings {
-  claim result.duplicates == closure.find_duplicates(centering, listed)
-  claim result.missing.is_empty()
-  claim result.misfits == find_misfits(centering, listed)
-
-  Findings {
-    duplicates: closure.find_duplicates(centering, listed),
-    missing: [],
-    misfits: find_misfits(centering, listed),
-  }
-}
-
 // Products of listed operations don't show whether the rotations suit the centering. A threefold
 // axis along the cell's diagonal closes by itself, but not in a C-centered cell.
-fn find_misfits(centering: Centering, listed: [Symmetry]) -> List<Misfit> {
+pub fn find_misfits(centering: Centering, listed: [Symmetry]) -> List<Misfit> {
   claim every misfit in result { is_misfit(centering, listed, misfit) }
   claim every at, operation in listed {
     fits_centering(centering, listed, operation) or any misfit in result { misfit.at == at }
@@ -233,6 +172,36 @@ fn find_misfits(centering: Centering, listed: [Symmetry]) -> List<Misfit> {
   }
 
   misfits
+}
+
+// The verdict and the problems agree: the three searches find nothing exactly when it's a group.
+pub proof fn problems_match_verdict(centering: Centering, listed: [Symmetry]) {
+  require listed.size > 0
+  claim if closure.find_duplicates(centering, listed) returns duplicates
+      and closure.find_missing(centering, listed) returns missing
+      and find_misfits(centering, listed) returns misfits {
+    (duplicates.is_empty() and missing.is_empty() and misfits.is_empty())
+        == (has_no_duplicates(centering, listed) and is_closed(centering, listed))
+      and if duplicates.is_empty() and missing.is_empty() {
+        is_present(centering, listed, identity)
+      }
+  }
+
+  if closure.find_duplicates(centering, listed) returns duplicates
+      and closure.find_missing(centering, listed) returns missing
+      and find_misfits(centering, listed) returns misfits {
+    prove if duplicates.first() is some(group) {
+      (i, j) = (max(group[0], group[1]), min(group[0], group[1]))
+      j < i and group.has(i) and group.has(j) and are_alike(centering, listed[i], listed[j])
+    }
+
+    prove duplicates.is_empty() == has_no_duplicates(centering, listed)
+    prove if missing.first() is some(product) { is_lacked(centering, listed, product) }
+    prove missing.is_empty() == has_products(centering, listed)
+    if duplicates.is_empty() and missing.is_empty() { has_identity(centering, listed) }
+    if missing.is_empty() and misfits.is_empty() { closed_with_centering(centering, listed) }
+    if duplicates.is_empty() and is_closed(centering, listed) { group_passes(centering, listed) }
+  }
 }
 
 // Returns the operation that moves by `vector`, and then applies `operation`.

@@ -1,10 +1,14 @@
 import ./helpers { centering_of, operations_of }
 import ./notation { parse_operation, parse_vector }
 
+// Returns the verdict, and expects the searches for every problem to agree with it.
 fn is_group(text: Str, vectors: [Str] = []) -> Bool {
   (centering, listed) = (centering_of(vectors), operations_of(text))
-  verdict = check(centering, listed).is_group()
-  expect verdict == (find_flaw(centering, listed) is none)
+  verdict = find_flaw(centering, listed) is none
+  has_no_problems = closure.find_duplicates(centering, listed).is_empty()
+    and closure.find_missing(centering, listed).is_empty()
+    and find_misfits(centering, listed).is_empty()
+  expect verdict == has_no_problems
   verdict
 }
 
@@ -20,11 +24,10 @@ test "the identity may be listed with a centering vector added" {
 test "rotations that don't suit the centering aren't a group, though no product is missing" {
   threefold = "x,y,z z,x,y y,z,x"
   vector = parse_vector("1/2,1/2,0")
-  expect check(centering_of(["1/2,1/2,0"]), operations_of(threefold)) == Findings {
-    duplicates: [],
-    missing: [],
-    misfits: [Misfit { at: 1, vector }, Misfit { at: 2, vector }],
-  }
+  (centering, listed) = (centering_of(["1/2,1/2,0"]), operations_of(threefold))
+  expect closure.find_duplicates(centering, listed).is_empty()
+  expect closure.find_missing(centering, listed).is_empty()
+  expect find_misfits(centering, listed) == [Misfit { at: 1, vector }, Misfit { at: 2, vector }]
 
   expect is_group(threefold, ["1/2,1/2,1/2"])
 }
@@ -41,7 +44,7 @@ test "a flaw says which operations it's about" {
   expect find_flaw(centering_of(["1/2,1/2,0"]), operations_of("x,y,z x,z,y")) == :misfit(1)
 }
 
-test "the quick search agrees with the full check on every part of a group" {
+test "the verdict agrees with the searches for every problem, on every part of a group" {
   group = "x,y,z -x,-y,z -y,x,z y,-x,z -x,y,z x,-y,z y,x,z -y,-x,z".words().list()
   vectors = each(List<Str>(), ["1/2,0,0"], ["1/2,1/2,0"])
   for chosen in 1..256 {

@@ -54,17 +54,14 @@ pub fn check(contents: [u8]) -> Report {
     if listed.is_empty() {
       problems == [no_operations]
     } else {
-      findings = if endless_lines.is_empty() {
-        groups.check(centering, listed)
-      } else {
-        groups.check_without_products(centering, listed)
-      }
-
+      misfits = groups.find_misfits(centering, listed)
+      duplicates = closure.find_duplicates(centering, listed)
+      missing = if endless_lines.is_empty() { closure.find_missing(centering, listed) } else { [] }
       problems
         == endless_lines
-          + findings.misfits.map(misfit => describe_misfit(listing.entries, misfit))
-          + findings.duplicates.map(group => describe_duplicates(listing.entries, group))
-          + findings.missing.map(product => describe_missing(listing.entries, product))
+          + misfits.map(misfit => describe_misfit(listing.entries, misfit))
+          + duplicates.map(group => describe_duplicates(listing.entries, group))
+          + missing.map(product => describe_missing(listing.entries, product))
     }
   }
 
@@ -95,20 +92,22 @@ pub fn check(contents: [u8]) -> Report {
   }
 
   if entries.is_empty() { return :problems([no_operations], []) }
+
+  // This is the verdict. What follows only explains why a list isn't a group.
   if groups.find_flaw(centering, symmetries) is none {
     return :group(entries.size, centering.vectors.size - 1)
   }
 
-  findings = if endless.is_empty() {
-    groups.check(centering, symmetries)
-  } else {
-    groups.check_without_products(centering, symmetries)
-  }
+  misfits = groups.find_misfits(centering, symmetries)
+  duplicates = closure.find_duplicates(centering, symmetries)
 
-  problems.append(findings.misfits.map(misfit => describe_misfit(entries, misfit)))
-  problems.append(findings.duplicates.map(group => describe_duplicates(entries, group)))
-  problems.append(findings.missing.map(product => describe_missing(entries, product)))
-  named = if findings.missing is [product] { some(product.operation) } else { none }
+  // Adding products could never complete a list that has an endless line or pair.
+  missing = if endless.is_empty() { closure.find_missing(centering, symmetries) } else { [] }
+  proof groups.problems_match_verdict(centering, symmetries)
+  problems.append(misfits.map(misfit => describe_misfit(entries, misfit)))
+  problems.append(duplicates.map(group => describe_duplicates(entries, group)))
+  problems.append(missing.map(product => describe_missing(entries, product)))
+  named = if missing is [product] { some(product.operation) } else { none }
   :problems(problems, describe_fixes(parsed, named))
 }
 
