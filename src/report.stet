@@ -5,7 +5,7 @@ import ./groups { Misfit }
 import ./lattice { Centering }
 import ./lists { BadLine, Entry, Listing }
 import ./notation { operation_text, vector_text }
-import ./operations { Operation }
+import ./operations
 import ./orders { Endless }
 import ./translations { Translation }
 
@@ -88,7 +88,7 @@ pub fn check(contents: [u8]) -> Report {
   var problems = endless.map(found => describe_endless(entries, found))
   centering = Centering(parsed.vectors()) catch incomplete {
     problems.append(incomplete.missing_sums.keys().map(sum => describe_missing_sum(sum)))
-    return :problems(problems, describe_fixes(parsed, none))
+    return :problems(problems, describe_fixes(parsed))
   }
 
   if entries.is_empty() { return :problems([no_operations], []) }
@@ -107,8 +107,7 @@ pub fn check(contents: [u8]) -> Report {
   problems.append(misfits.map(misfit => describe_misfit(entries, misfit)))
   problems.append(duplicates.map(group => describe_duplicates(entries, group)))
   problems.append(missing.map(product => describe_missing(entries, product)))
-  named = if missing is [product] { some(product.operation) } else { none }
-  :problems(problems, describe_fixes(parsed, named))
+  :problems(problems, describe_fixes(parsed))
 }
 
 fn describe_bad_line(bad: BadLine) -> Text { "line {bad.line_number}: {bad.mistake.message}" }
@@ -160,11 +159,11 @@ spec fn are_fixes(listing: Listing, offers: [Text]) -> Bool {
   }
 }
 
-fn describe_fixes(listing: Listing, named: Operation?) -> List<Text> {
+fn describe_fixes(listing: Listing) -> List<Text> {
   proved require lists.has_distinct_numbers(listing)
   claim are_fixes(listing, result)
 
-  fixes.find(listing, named).map(fix => describe_fix(fix))
+  fixes.find(listing).map(fix => describe_fix(fix))
 }
 
 fn describe_fix(fix: Fix) -> Text {

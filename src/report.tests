@@ -1,4 +1,5 @@
 import ./notation
+import ./operations { Operation }
 
 fn problems_in(contents: Str) -> List<Text> {
   :problems(problems, _) = check(contents) else return []
