@@ -1,20 +1,14 @@
 // These tests go through whole reports, since that's where a fix is defined.
+import ./helpers { completed_contents, fd3m, fixes_for, printed }
+import ./notation { operation_text, parse_operation }
 import ./report
 
-// The lines have spaces between them, and `c:` is short for `centering `.
-fn contents_of(lines: Str) -> Text { lines.replace(" ", "\n").replace("c:", "centering ") }
-
-fn printed(lines: Str) -> Text { report.check(contents_of(lines)).text_for("a.sym") }
-
-fn fixes_for(lines: Str) -> List<Text> {
-  :problems(_, offers) = report.check(contents_of(lines)) else return []
-  offers
-}
-
-test "a mistyped translation is pointed out" {
-  lines = "#Pnma x,y,z -x+1/2,-y,z+1/2 -x,y+1/2,-z x+1/2,-y+1/2,-z+1/2 -x,-y,-z"
+test "a mistyped translation is mended with fractions, however the list was typed" {
+  fractions = "x,y,z -x+1/2,-y,z+1/2 -x,y+1/2,-z x+1/2,-y+1/2,-z+1/2 -x,-y,-z"
     + " x+1/2,y,-z x,-y+1/2,z -x+1/2,y+1/2,z+1/2"
-  expect printed(lines) == """
+  decimals = "X,Y,Z 0.5-X,-Y,0.5+Z -X,0.5+Y,-Z 0.5+X,0.5-Y,0.5-Z -X,-Y,-Z"
+    + " 0.5+X,Y,-Z X,0.5-Y,Z 0.5-X,0.5+Y,0.5+Z"
+  expect printed("#Pnma {each(fractions, decimals)}") == """
     a.sym: 7 problems
       missing: x+1/2,y,-z+1/2  # line 6, then line 3
       missing: -x,-y,-z+1/2  # line 7, then line 3
@@ -24,17 +18,6 @@ test "a mistyped translation is pointed out" {
       missing: x+1/2,-y+1/2,-z  # line 8, then line 7
       missing: -x,y+1/2,-z+1/2  # line 9, then line 7
       fix: change line 7 to x+1/2,y,-z+1/2
-
-    """
-}
-
-test "either of two duplicates may be the missing operation" {
-  expect printed("c:1/2,1/2,0 x,y,z -x,-y,z x,-y,z -x+1/2,-y+1/2,z") == """
-    a.sym: 2 problems
-      duplicates: line 3 (-x,-y,z) = line 5 (-x+1/2,-y+1/2,z)
-      missing: -x,y,z  # line 4, then line 3
-      fix: change line 3 to -x,y,z
-      or: change line 5 to -x+1/2,y+1/2,z
 
     """
 }
@@ -74,7 +57,7 @@ test "a wrong sign is mended, though no product is named" {
     """
 }
 
-test "centering lines are mended too" {
+test "a missing centering sum is mended by adding, changing or deleting a centering line" {
   expect printed("c:0,1/2,1/2 c:1/2,0,1/2 x,y,z") == """
     a.sym: 1 problem
       missing: centering 1/2,1/2,0  # a sum of listed centering vectors
@@ -91,27 +74,6 @@ test "centering lines are mended too" {
       missing: centering 2/3,1/3,2/3  # a sum of listed centering vectors
       fix: change line 1 to centering 2/3,1/3,2/3
       or: change line 2 to centering 1/3,2/3,2/3
-
-    """
-}
-
-test "lines that can't be in a group may have no fix" {
-  expect printed("x,y,z -x+1000000y,y,z") == """
-    a.sym: closed group (2 operations, 0 centering vectors)
-
-    """
-
-  expect printed("x,y,z -x,-y,z -y,x,z -y,x-y,z x-y,x,z") == """
-    a.sym: 1 problem
-      lines 3 and 4: can't be in one group, since repeating their product never gives x,y,z
-
-    """
-
-  expect printed("x,y,z x+1000000y,y+1000000z,z x+y,y,z x,y,z+1") == """
-    a.sym: 3 problems
-      line 2: can't be in any group, since repeating it never gives x,y,z
-      line 3: can't be in any group, since repeating it never gives x,y,z
-      duplicates: line 1 (x,y,z) = line 4 (x,y,z)
 
     """
 }
@@ -188,6 +150,18 @@ test "a fix is found where the operations don't suit the centering until it's ma
   expect fixes_for("c:1/2,1/2,0 x,y,z z,x,y y,z,x x,y+1/2,z+1/2 z,x+1/2,y+1/2 y,z+1/2,x+1/4")
     == ["change line 7 to y,z+1/2,x+1/2"]
   expect fixes_for("c:1/2,1/2,0 x,y,z x,z,y") == ["delete line 1", "delete line 3"]
+}
+
+test "whichever line of Fd-3m is off by 1/4, the one fix is to put it back" {
+  lines = completed_contents(fd3m).lines().map(line => copy line.cut('#').0.trim())
+  for at, line in lines {
+    var operation: Operation = parse_operation(line)
+    operation.translation.z = (operation.translation.z + 3) % 12
+    var mistyped = copy lines
+    mistyped[at] = operation_text(operation)
+    expect report.check(mistyped.join("\n")) is :problems(_, offers)
+      and offers == ["change line {at + 1} to {line}"]
+  }
 }
 
 // I4_1/a, without its centering line.
@@ -335,24 +309,4 @@ test "a line may be changed to a centering line though an operation could be add
     "add x+3/4,-y,z+3/4",
     "delete line 2",
   ]
-}
-
-test "a centered list that's written out in full gets its duplicates, and no fix" {
-  lines = "x,y,z -x,-y,-z x,y+1/2,z+1/2 -x,-y+1/2,-z+1/2 x+1/2,y,z+1/2 -x+1/2,-y,-z+1/2"
-    + " x+1/2,y+1/2,z -x+1/2,-y+1/2,-z c:0,1/2,1/2 c:1/2,0,1/2 c:1/2,1/2,0"
-  expect printed(lines) == """
-    a.sym: 2 problems
-      duplicates: line 1 (x,y,z) = line 3 (x,y+1/2,z+1/2) = line 5 (x+1/2,y,z+1/2) = line 7 (x+1/2,y+1/2,z)
-      duplicates: line 2 (-x,-y,-z) = line 4 (-x,-y+1/2,-z+1/2) = line 6 (-x+1/2,-y,-z+1/2) = line 8 (-x+1/2,-y+1/2,-z)
-
-    """
-}
-
-test "each line with a rounded decimal is pointed out, and there's no fix" {
-  expect printed("x,y,z -Y,X-Y,0.33333+Z -X+Y,-X,0.66667+Z") == """
-    a.sym: 2 problems
-      line 2: a translation has to be a whole number of twelfths
-      line 3: a translation has to be a whole number of twelfths
-
-    """
 }

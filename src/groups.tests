@@ -32,7 +32,7 @@ test "rotations that don't suit the centering aren't a group, though no product 
   expect is_group(threefold, ["1/2,1/2,1/2"])
 }
 
-test "they are one if the rest of the centering is listed as operations" {
+test "rotations that don't suit the centering are a group if the rest of it is listed as operations" {
   expect is_group("x,y,z z,x,y y,z,x x,y+1/2,z+1/2 z,x+1/2,y+1/2 y,z+1/2,x+1/2", ["1/2,1/2,0"])
 }
 

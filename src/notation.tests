@@ -11,7 +11,7 @@ test "each component is a row of the matrix" {
   }
 }
 
-test "other spellings are accepted, and translations are reduced" {
+test "spaces, capitals and any order of terms are accepted, and translations are reduced" {
   expect tidied(" 1/2 + X ,\t+Y - 1 / 4, -1+Z ") == "x+1/2,y+3/4,z"
   expect tidied("y-x+30/24,-x+0,z-25/12") == "-x+y+1/4,-x,z+11/12"
   expect tidied("1x-2y+0z,-y,z+768614336404564650") == "x-2y,-y,z"
@@ -67,7 +67,7 @@ test "a decimal is read or refused as its fraction is, even where that's too lar
     == outcome("{before}{i128(whole) * denominator + part}/{denominator}{after},y,z")
 }
 
-test "a point anywhere else is a bad term, whatever the number's value" {
+test "a point that isn't part of a translation's decimal is a bad term, whatever the number's value" {
   n = each("0", "1", "5", "8", "99999999999999999999")
   term = each(
     "{n}.0x",
@@ -213,7 +213,7 @@ type Piece =
   | quarters(whole: u64, count: u8, zeros: u8)
   | stray(Char)
 
-test "longer components are read exactly, or are refused" (terms: List<(Sign, Piece)>) {
+test "generated components are read exactly, or are refused" (terms: List<(Sign, Piece)>) {
   var text = ""
   for (sign, piece) in terms {
     text += sign.text
