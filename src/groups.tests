@@ -1,4 +1,4 @@
-import ./helpers { centering_of, operations_of }
+import ./helpers { centering_of, operations_of, subsets_of }
 import ./notation { parse_operation, parse_vector }
 
 // Returns the verdict, and expects the searches for every problem to agree with it.
@@ -47,8 +47,5 @@ test "a flaw says which operations it's about" {
 test "the verdict agrees with the searches for every problem, on every part of a group" {
   group = "x,y,z -x,-y,z -y,x,z y,-x,z -x,y,z x,-y,z y,x,z -y,-x,z".words().list()
   vectors = each(List<Str>(), ["1/2,0,0"], ["1/2,1/2,0"])
-  for chosen in 1..256 {
-    members = List.filled_by(8, at => at).filter(at => (chosen >> at) & 1 == 1)
-    _ = is_group(members.map(at => group[at]).join(" "), vectors)
-  }
+  for members in subsets_of(group)[1..] { _ = is_group(members.join(" "), vectors) }
 }

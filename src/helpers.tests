@@ -41,3 +41,12 @@ pub fn completed_contents(generators: Str) -> Text {
     contents += "\n" + additions.join("\n")
   }
 }
+
+// Returns every choice of some of the items, in their order. The first is the empty one.
+pub fn subsets_of<T: Copy>(items: [T]) -> List<List<T>> {
+  var subsets: List<List<T>> = [[]]
+  for item in items { subsets += subsets.map(subset => subset + [item]) }
+  subsets
+}
+
+expect subsets_of([1, 2, 3]) == [[], [1], [2], [1, 2], [3], [1, 3], [2, 3], [1, 2, 3]]

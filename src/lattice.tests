@@ -1,4 +1,4 @@
-import ./helpers { centering_of }
+import ./helpers { centering_of, subsets_of }
 import ./notation { parse_vector }
 
 test "the usual centerings are complete" {
@@ -37,11 +37,7 @@ test "translations that differ by a centering vector share a representative" {
 }
 
 test "the quick search finds a missing sum whenever there's one" {
-  for chosen in 0..4096 {
-    listed = List
-      .filled_by(12, x => x)
-      .filter(x => (chosen >> x) & 1 == 1)
-      .map(x => Translation { ..no_translation, x })
+  for listed in subsets_of(List.filled_by(12, x => Translation { ..no_translation, x })) {
     expect (find_open_pair(listed) is none) == missing_sums_of(with_zero(listed)).is_empty()
   }
 }

@@ -1,5 +1,6 @@
 // Compares whole reports with a slow model that's written from SPEC.md and NOTES.md, and shares no
 // code with the program.
+import ./helpers { subsets_of }
 import ./report { Report }
 
 // An augmented matrix: each row is three coefficients and a translation in twelfths.
@@ -500,10 +501,5 @@ test "every part of a small face-centered group is reported as the model says" {
   group = [Rotation.same.rows, other].flat_map(
     rows => Lattice.all_faces.vectors.map(vector => shifted(rows, vector))
   )
-  for chosen in 1..256 {
-    compare(
-      vectors,
-      List.filled_by(8, at => at).filter(at => (chosen >> at) & 1 == 1).map(at => group[at]),
-    )
-  }
+  for members in subsets_of(group)[1..] { compare(vectors, members) }
 }
