@@ -6,6 +6,11 @@ import ./machine { Session, as_editor, expect_current, inversion, no_identity, w
 
 const io_error = "1 problem\n  can't be read: the system reported an error\n"
 
+// Each test lets every number of file operations through, up to this, before the failure. The poll
+// never ends, so no number covers them all. This covers a test's first two seconds, which have its
+// change, the check of that and a whole poll, and `outlast_failures` makes sure of it.
+const max_passing = 90
+
 // Lets `passing` file operations through, and then fails `failing` in a row.
 fn fail_operations(passing: Int, failing: Size) {
   main_host().edit_disk(disk => {
@@ -13,9 +18,16 @@ fn fail_operations(passing: Int, failing: Size) {
   })
 }
 
-// Gives the watcher time to meet any failures that are set, and then two seconds without them.
-fn outlast_failures() {
-  scenarios.wait(4s)
+// Gives the watcher four seconds to meet the failures, and then two without them.
+fn outlast_failures(passing: Int) {
+  scenarios.wait(2s)
+  if passing == max_passing {
+    var still_to_pass = 0
+    main_host().edit_disk(disk => { still_to_pass = disk.failing_calls.sum() })
+    expect still_to_pass > 0  // So no operation was left out.
+  }
+
+  scenarios.wait(2s)
   fail_operations(0, 0)
   scenarios.wait(2s)
 }
@@ -25,8 +37,9 @@ test "whichever operations fail after a save, the failure is told once, and then
   with_folder(() => {
     var session = Session()
     write_file("lists/a.sym", no_identity)
-    fail_operations(each(0..40), each(1, 2, 1000))
-    outlast_failures()
+    passing = each(0..=max_passing)
+    fail_operations(passing, each(1, 2, 1000))
+    outlast_failures(passing)
     expect_current(session.process)
     expect session.output_within(0s).count(io_error) <= 1
   })
@@ -36,8 +49,9 @@ test "whichever operation fails, a link ends up reported as a link" with scenari
   with_folder(() => {
     process = Session().process
     as_editor(() => file_details.make_symlink("a.sym", "lists/link.sym"))
-    fail_operations(each(0..70), 1)
-    outlast_failures()
+    passing = each(0..=max_passing)
+    fail_operations(passing, 1)
+    outlast_failures(passing)
     expect_current(process)
   })
 }
@@ -46,9 +60,10 @@ test "whichever operation fails as the watcher starts, it reports every list or 
     with scenarios {
   with_folder(() => {
     write_file("lists/sub/deep/b.sym", no_identity)
-    fail_operations(each(0..90), each(1, 2))
+    passing = each(0..=max_passing)
+    fail_operations(passing, each(1, 2))
     process = start_command("lists")
-    outlast_failures()
+    outlast_failures(passing)
     expect_current_or_stopped(process)
   })
 }
@@ -60,9 +75,10 @@ test "whichever operation fails as a folder arrives, the watcher reports its lis
     write_file("drafts/deep/b.sym", no_identity)
     process.signal(:stop)
     as_editor(() => io.rename("drafts", "lists/sub"))
-    fail_operations(each(0..70), each(1, 2))
+    passing = each(0..=max_passing)
+    fail_operations(passing, each(1, 2))
     process.signal(:cont)
-    outlast_failures()
+    outlast_failures(passing)
     expect_current_or_stopped(process)
   })
 }
