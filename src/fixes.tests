@@ -126,6 +126,17 @@ test "a centering line may become an operation, which takes its smallest transla
     == ["change line 2 to -x,-y,z", "add -x,-y,z", "delete line 3", "delete line 4"]
 }
 
+test "a line with 0,0,0 may be changed to whatever can be added" {
+  expect printed("c:0,0,0 x,y,z -y,x-y,z") == """
+    a.sym: 1 problem
+      missing: -x+y,-x,z  # line 3, then line 3
+      fix: change line 1 to -x+y,-x,z
+      or: add -x+y,-x,z
+      or: delete line 3
+
+    """
+}
+
 test "an operation may become a centering line, and so may each copy of a repeated vector" {
   expect fixes_for("x,y,z c:1/3,0,0 -x,-y,-z c:4/3,0,0") == [
     "change line 2 to centering 2/3,0,0",
@@ -144,6 +155,25 @@ test "a product that's too large to be read back isn't offered" {
   expect fixes_for("x,y,z -y+500000z,x-y-500000z,z")
     == ["add -x+y+1000000z,-x+500000z,z", "delete line 2"]
   expect fixes_for("x,y,z -y+500001z,x-y-500000z,z") == ["delete line 2"]
+}
+
+test "a product that's too large to be read back is still named as missing" {
+  expect printed("x,y,z y+1001z,z,x-1001y") == """
+    a.sym: 1 problem
+      missing: 1001x-1002001y+z,x-1001y,y  # line 2, then line 2
+      fix: delete line 2
+
+    """
+}
+
+test "a line that can't be in a group and doesn't suit the centering may be deleted" {
+  expect printed("c:1/2,1/2,0 x,y,z x+y,y,z") == """
+    a.sym: 2 problems
+      line 3: can't be in any group, since repeating it never gives x,y,z
+      line 3: turns the centering vector 1/2,1/2,0 into 0,1/2,0, which isn't one
+      fix: delete line 3
+
+    """
 }
 
 test "a fix is found where the operations don't suit the centering until it's made" {
@@ -298,8 +328,14 @@ test "no centering is offered for a line that can be deleted, or beside another 
 }
 
 test "if two centering lines each mend a list, both are offered" {
-  expect fixes_for("x,y,z x+1/2,y+1/2,z x+1/4,-y,z+1/4 x+3/4,-y+1/2,z+1/4")
-    == ["add centering 0,1/2,1/2", "add centering 1/2,0,1/2"]
+  expect printed("x,y,z x+1/2,y+1/2,z x+1/4,-y,z+1/4 x+3/4,-y+1/2,z+1/4") == """
+    a.sym: 2 problems
+      missing: x+1/2,y,z+1/2  # line 3, then line 3
+      missing: x,y+1/2,z+1/2  # line 4, then line 3
+      fix: add centering 0,1/2,1/2
+      or: add centering 1/2,0,1/2
+
+    """
 }
 
 test "a line may be changed to a centering line though an operation could be added" {

@@ -29,6 +29,17 @@ test "a centered list that's written out in full gets its duplicates, and no fix
     """
 }
 
+test "lines are numbered alike however they end" {
+  contents = "\u{feff}# P-1, a = 5.4 Å\r\nx,y,z\r\r\n-x,-y,-z # the inversion\r-x+1,-y,-z\n"
+  expect check(contents).text_for("a.sym") == """
+    a.sym: 1 problem
+      duplicates: line 4 (-x,-y,-z) = line 5 (-x,-y,-z)
+      fix: delete line 4
+      or: delete line 5
+
+    """
+}
+
 test "a product says which line is applied first" {
   expect problems_in("x,y,z y,x,z -x,y,z")
     == ["missing: y,-x,z  # line 3, then line 2", "missing: -y,x,z  # line 2, then line 3"]
@@ -43,6 +54,33 @@ test "lists that lack no product and aren't groups are each explained" {
     == ["missing: centering 1/3,2/3,2/3  # a sum of listed centering vectors"]
   expect problems_in("c:1/2,1/2,0 x,y,z x,z,y")
     == ["line 3: turns the centering vector 1/2,1/2,0 into 1/2,0,1/2, which isn't one"]
+}
+
+test "a list with no operations has no fix" {
+  expect check(each("# to do\n\n", "centering 1/2,1/2,1/2\n")).text_for("a.sym")
+    == "a.sym: 1 problem\n  no operations are listed, not even x,y,z\n"
+}
+
+test "each operation that doesn't suit the centering is named" {
+  expect printed("c:1/2,1/2,0 x,y,z z,x,y y,z,x") == """
+    a.sym: 2 problems
+      line 3: turns the centering vector 1/2,1/2,0 into 0,1/2,1/2, which isn't one
+      line 4: turns the centering vector 1/2,1/2,0 into 1/2,0,1/2, which isn't one
+      fix: delete line 1
+
+    """
+}
+
+test "each line that's refused is told why, and one that keeps SHELX's SYMM is refused" {
+  contents = "x,y,z\nx,y\ncentering x,0,0\nx+1000001y,y,z\nSYMM -X, 0.5+Y, 0.5-Z\n"
+  expect check(contents).text_for("a.sym") == """
+    a.sym: 4 problems
+      line 2: expected three components with commas between them, as in -y,x-y,z+1/3
+      line 3: a centering vector can't have x, y or z in it
+      line 4: a number is too large
+      line 5: expected x, y, z or a fraction, joined by + or -, as in x-y+1/3
+
+    """
 }
 
 test "a list with bad lines isn't checked further" {

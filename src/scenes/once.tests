@@ -26,6 +26,35 @@ test "hidden files, and those that aren't named like lists, are left alone" with
   })
 }
 
+test "lists at any depth are reported in order of name, and nothing else is" with scenarios {
+  with_folder(() => {
+    write_file("all/p1.sym", "x,y,z\n")
+    write_file("all/mono/p21.sym", "x,y,z\n-x,y+1/2,-z\n")
+    write_file("all/mono/old/pm.sym", "x,y,z\nx,-y,z\n")
+    for name in ["notes.txt", "p1.sym~", ".p1.sym", ".drafts/p2.sym"] {
+      write_file("all/{name}", "nonsense\n")
+    }
+
+    expect run_command("--once all") == CommandResult {
+      stdout: """
+        mono/old/pm.sym: closed group (2 operations, 0 centering vectors)
+        mono/p21.sym: closed group (2 operations, 0 centering vectors)
+        p1.sym: closed group (1 operation, 0 centering vectors)
+
+        """,
+    }
+  })
+}
+
+test "a name that ends in .SYM, in capitals, isn't a list's" with scenarios {
+  with_folder(() => {
+    write_file("other/notes.txt", "x,y,z\n")
+    write_file("other/P21.SYM", "x,y,z\n-x,y+1/2,-z\n")
+    expect run_command("--once other")
+      == CommandResult { exit_code: 2, stderr: "symwatch: there are no .sym files in other\n" }
+  })
+}
+
 test "what can't be read is a problem, and the rest is still checked" with scenarios {
   with_folder(() => {
     write_file("lists/0.sym", inversion)
