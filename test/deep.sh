@@ -1,6 +1,7 @@
 #!/bin/bash
 # Gives the built program, $PROGRAM, folders whose paths are too long to open, while it watches.
 set -eu
+. "$(dirname "$0")/helpers.sh"
 
 long=$(printf 'd%.0s' $(seq 200))
 
@@ -9,34 +10,21 @@ descend() { for _ in $(seq "$1"); do mkdir "$long"; cd -P "$long"; done; }
 
 slip() { printf -- '-x,y,z\n' > "$1"; }
 
-# Prints each report as one line, in order of name.
-reports() { awk '/^[^ ]/ { print "" } { printf "%s", $0 } END { print "" }' | sort; }
-
-# Watches the folder $1 while the function $2 runs in it. Then waits up to 20 seconds for the watcher
-# to have printed just what a fresh check does.
+# Watches the folder $1 while the function $2 runs in it. Then expects the watcher to have printed
+# just what a fresh check does.
 expect_as_once() (
   cd "$(mktemp -d -p .)"
   mkdir -p "$1"
   slip "$1/a.sym"
-  : > out
-  "$PROGRAM" "$1" >> out 2> err &
-  watcher=$!
-  trap 'kill $watcher' EXIT
-  for _ in $(seq 400); do
-    if [ -s out ]; then break; fi
-    sleep 0.05
-  done
+  start_watcher "$1"
 
   (cd "$1"; "$2")
-  "$PROGRAM" --once "$1" | reports > expected
+  if ! expect_current all_reports "$1" > differences; then
+    echo "after $2:"
+    sed "s/$long/D/g" differences
+    exit 1
+  fi
   grep -q "can't be read" expected
-  for _ in $(seq 200); do
-    if reports < out | cmp -s expected -; then exit; fi
-    sleep 0.1
-  done
-  echo "after $2:"
-  reports < out | diff expected - | sed "s/$long/D/g"
-  exit 1
 )
 
 nest() { descend 25; slip b.sym; }
@@ -62,11 +50,7 @@ for way in fan_out nest_slowly move_in unhide lengthen; do expect_as_once lists 
 come_back() {
   before=$(cat ../out)
   (nest)
-  for _ in $(seq 400); do
-    if grep -q "can't be read" ../out; then break; fi
-    sleep 0.05
-  done
-
+  wait_until grep -q "can't be read" ../out
   mv "$long" ..
   echo "$before" > ../out
   mv "../$long" .

@@ -1,31 +1,20 @@
 #!/bin/sh
 # Takes the folder away from the built program, $PROGRAM, in ways that Linux doesn't report.
 set -eu
+. "$(dirname "$0")/helpers.sh"
 
 top=$PWD
 
 # Watches $2 from inside $1, runs the command $3, and expects the watcher to stop and say why.
 expect_stop() {
-  rm -rf project backup current out
+  rm -rf project backup current
   mkdir -p project/lists
   printf 'x,y,z\n' > project/lists/a.sym
   ln -s project/lists current
 
-  (cd "$1" && exec timeout 20 "$PROGRAM" "$2" > "$top/out" 2> "$top/err") &
-  watcher=$!
-  for _ in $(seq 400); do
-    if [ -s out ]; then break; fi
-    sleep 0.05
-  done
-
+  start_watcher "$2" "$1"
   sh -c "$3"
-  code=0
-  wait $watcher || code=$?
-  if [ $code != 2 ] || ! grep -qxF "symwatch: $2 was removed or moved" err; then
-    echo "after '$3', the watcher of $2 ended with $code:"
-    cat out err
-    exit 1
-  fi
+  expect_gone "$2" || { echo "That was after '$3'."; exit 1; }
 }
 
 expect_stop . project/lists 'mv project backup; cp -r backup project'

@@ -2,23 +2,7 @@
 # Changes lists through their other hard links, in every way, while the built program, $PROGRAM,
 # watches. The simulated machine can't show this, since it reports a write under every name.
 set -eu
-
-# Waits up to 20 seconds for the last report on each file to be what a fresh check prints.
-expect_current() {
-  "$PROGRAM" --once lists > fresh || true
-  by_file < fresh > expected
-  for _ in $(seq 200); do
-    if by_file < out | cmp -s expected -; then return; fi
-    sleep 0.1
-  done
-  by_file < out | diff expected -
-}
-
-# Prints the last report on each file that's still there, as one line.
-by_file() {
-  awk -F: '/^[^ ]/ { name = $1; last[name] = "" } { last[name] = last[name] $0 }
-    END { for (name in last) if (last[name] !~ /: removed$/) print last[name] }' | sort
-}
+. "$(dirname "$0")/helpers.sh"
 
 # Each of these turns a group into a list that isn't one.
 append() { printf -- '-y,x,z\n' >> "$1"; }
@@ -49,15 +33,12 @@ for_each_case create late ''
 for_each_case create listed .sym
 for_each_case add_name listed .sym
 
-: > out
-timeout 60 "$PROGRAM" lists > out 2> err &
-watcher=$!
-trap 'kill $watcher' EXIT
-expect_current
+start_watcher lists
+expect_current last_reports lists
 
 for_each_case add_name late ''
 for_each_case change early ''
 for_each_case change late ''
 for_each_case change listed .sym
-expect_current
+expect_current last_reports lists
 test "$(grep -c 'closed group' expected)" = 0

@@ -1,25 +1,21 @@
 #!/bin/sh
 # Edits real files in the ways that editors do, while the built program, $PROGRAM, watches them.
 set -eu
+. "$(dirname "$0")/helpers.sh"
 
-# Waits up to 20 seconds for the latest output to be the given lines.
+ends_with() { test "$(tail -n $# out)" = "$(printf '%s\n' "$@")"; }
+
+# Waits for the latest output to be the given lines.
 expect_last() {
-  expected=$(printf '%s\n' "$@")
-  for _ in $(seq 400); do
-    if [ "$(tail -n $# out)" = "$expected" ]; then return; fi
-    sleep 0.05
-  done
-  printf 'expected the output to end with:\n%s\nbut it ends with:\n' "$expected"
+  if wait_until ends_with "$@"; then return; fi
+  printf '%s\n' 'expected the output to end with:' "$@" 'but it ends with:'
   tail out
   exit 1
 }
 
 mkdir lists
 printf 'x,y,z\n' > lists/a.sym
-: > out
-"$PROGRAM" lists > out 2> err &
-watcher=$!
-trap 'kill -KILL $watcher 2> /dev/null || true' EXIT
+start_watcher lists
 expect_last 'a.sym: closed group (1 operation, 0 centering vectors)'
 
 # In place.
@@ -75,8 +71,4 @@ z.sym: closed group (1 operation, 0 centering vectors)
 END
 
 rm -r lists
-code=0
-wait $watcher || code=$?
-trap - EXIT
-test $code = 2
-grep -qx 'symwatch: lists was removed or moved' err
+expect_gone lists
