@@ -2,19 +2,7 @@
 # Gives the built program, $PROGRAM, lists that are far larger than any space group's 192 operations.
 set -eu
 
-# Prints each of the cube's 48 rotations and reflections with each translation made of the arguments.
-cubic_operations() {
-  for axes in 'x y z' 'x z y' 'y x z' 'y z x' 'z x y' 'z y x'; do
-    echo "$axes" | {
-      read -r a b c
-      for i in "$@"; do for j in "$@"; do for k in "$@"; do
-        for p in + -; do for q in + -; do for r in + -; do
-          echo "$p$a+$i/12,$q$b+$j/12,$r$c+$k/12"
-        done; done; done
-      done; done; done
-    }
-  done
-}
+cubic_operations() { python3 "$(dirname "$0")/cubic.py" "$@"; }
 
 mkdir lists
 cubic_operations 0 3 6 9 > lists/a.sym

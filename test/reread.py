@@ -11,6 +11,8 @@ import time
 from contextlib import contextmanager
 from pathlib import Path
 
+GROUP = "a.sym: closed group (2 operations, 0 centering vectors)\n"
+
 
 # Starts a watcher on a new folder that has just a.sym.
 @contextmanager
@@ -55,52 +57,61 @@ def change_and_undo(contents, old, new, report, changed_report):
             expect_output(report + changed_report + report)
 
 
-group = "a.sym: closed group (2 operations, 0 centering vectors)\n"
-slip = "a.sym: 1 problem\n  missing: x,y+1/2,z  # line 2, then line 2\n  fix: delete line 2\n"
-change_and_undo("x,y,z\n-x,y+1/4,-z\n", "4", "2", slip, group)
+def a_second_write_through_a_memory_map_is_noticed():
+    slip = "a.sym: 1 problem\n  missing: x,y+1/2,z  # line 2, then line 2\n  fix: delete line 2\n"
+    change_and_undo("x,y,z\n-x,y+1/4,-z\n", "4", "2", slip, GROUP)
 
-# A check that ran out of memory is also tried again when the bytes change.
-threefolds = "".join(f"-y+{i}z,x-y,z\n" for i in range(1, 1001))
-bad_line = "a.sym: 1 problem\n  line 1: a translation has to be a whole number of twelfths\n"
-no_memory = "a.sym: 1 problem\n  can't be checked: it needs more memory than there is\n"
-change_and_undo("x,y,z+1/5\n" + threefolds, "5", "1", bad_line, no_memory)
 
-# A lease on a list that doesn't change holds up no other list.
-with watching("x,y,z\n-x,-y,-z\n"):
-    expect_output(group)
-    signal.signal(signal.SIGIO, signal.SIG_IGN)
-    with open("lists/a.sym") as leased:
-        try:
-            fcntl.fcntl(leased, fcntl.F_SETLEASE, fcntl.F_WRLCK)
-        except BlockingIOError:  # The watcher had it open just then.
-            time.sleep(0.3)
-            fcntl.fcntl(leased, fcntl.F_SETLEASE, fcntl.F_WRLCK)
-        time.sleep(2)
-        Path("lists/b.sym").write_text("x,y,z\n-x,-y,-z\n")
-        expect_output(group + group.replace("a.sym", "b.sym"))
+def a_check_that_ran_out_of_memory_is_redone_when_the_bytes_change():
+    threefolds = "".join(f"-y+{i}z,x-y,z\n" for i in range(1, 1001))
+    bad_line = "a.sym: 1 problem\n  line 1: a translation has to be a whole number of twelfths\n"
+    no_memory = "a.sym: 1 problem\n  can't be checked: it needs more memory than there is\n"
+    change_and_undo("x,y,z+1/5\n" + threefolds, "5", "1", bad_line, no_memory)
 
-# A list is saved while the watcher has too few file descriptors to read it.
-with watching("x,y,z\n") as watcher:
+
+def a_lease_on_an_unchanged_list_holds_up_no_other():
+    with watching("x,y,z\n-x,-y,-z\n"):
+        expect_output(GROUP)
+        signal.signal(signal.SIGIO, signal.SIG_IGN)
+        with open("lists/a.sym") as leased:
+            try:
+                fcntl.fcntl(leased, fcntl.F_SETLEASE, fcntl.F_WRLCK)
+            except BlockingIOError:  # The watcher had it open just then.
+                time.sleep(0.3)
+                fcntl.fcntl(leased, fcntl.F_SETLEASE, fcntl.F_WRLCK)
+            time.sleep(2)
+            Path("lists/b.sym").write_text("x,y,z\n-x,-y,-z\n")
+            expect_output(GROUP + GROUP.replace("a.sym", "b.sym"))
+
+
+def a_list_saved_while_descriptors_are_short_is_read_later():
     identity = "a.sym: closed group (1 operation, 0 centering vectors)\n"
     too_many = "a.sym: 1 problem\n  can't be read: too many files are open\n"
     missing = "a.sym: 1 problem\n  missing: -x,-y,z  # line 2, then line 2\n  fix: delete line 2\n"
-    expect_output(identity)
-    in_use = min((descriptors_of(watcher) for _ in range(5)), key=len)  # Not those of a poll.
-    first_free = min(set(range(len(in_use) + 1)) - in_use)
-    limits = resource.prlimit(watcher.pid, resource.RLIMIT_NOFILE)
+    with watching("x,y,z\n") as watcher:
+        expect_output(identity)
+        in_use = min((descriptors_of(watcher) for _ in range(5)), key=len)  # Not those of a poll.
+        first_free = min(set(range(len(in_use) + 1)) - in_use)
+        limits = resource.prlimit(watcher.pid, resource.RLIMIT_NOFILE)
 
-    def leave_spare(count):
-        resource.prlimit(watcher.pid, resource.RLIMIT_NOFILE, (first_free + count, limits[1]))
+        def leave_spare(count):
+            resource.prlimit(watcher.pid, resource.RLIMIT_NOFILE, (first_free + count, limits[1]))
 
-    leave_spare(1)
-    with open("lists/a.sym", "a") as file:
-        file.write("-y,x,z\n")
-    expect_output(identity + too_many)
+        leave_spare(1)
+        with open("lists/a.sym", "a") as file:
+            file.write("-y,x,z\n")
+        expect_output(identity + too_many)
 
-    # With none to spare, it can't even look at the file. That's still the same failure.
-    for count in [0, 1]:
-        leave_spare(count)
-        time.sleep(1.5)
+        # With none to spare, it can't even look at the file. That's still the same failure.
+        for count in [0, 1]:
+            leave_spare(count)
+            time.sleep(1.5)
 
-    resource.prlimit(watcher.pid, resource.RLIMIT_NOFILE, limits)
-    expect_output(identity + too_many + missing)
+        resource.prlimit(watcher.pid, resource.RLIMIT_NOFILE, limits)
+        expect_output(identity + too_many + missing)
+
+
+a_second_write_through_a_memory_map_is_noticed()
+a_check_that_ran_out_of_memory_is_redone_when_the_bytes_change()
+a_lease_on_an_unchanged_list_holds_up_no_other()
+a_list_saved_while_descriptors_are_short_is_read_later()

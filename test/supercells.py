@@ -2,21 +2,17 @@
 # Times the built program, $PROGRAM, on supercells that list every operation and centering lines too.
 import os
 import random
+import re
 import subprocess
-from itertools import permutations, product
+from itertools import product
 from pathlib import Path
+
+from cubic import cubic_operations
 
 
 # Translations are in twelfths.
 def grid(step):
     return list(product(range(0, 12, step), repeat=3))
-
-
-def cubic_operations(shifts):
-    return [
-        ",".join(f"{sign}{axis}+{n}/12" for sign, axis, n in zip(signs, axes, shift))
-        for shift, axes, signs in product(shifts, permutations("xyz"), product("+-", repeat=3))
-    ]
 
 
 def centering_lines(vectors):
@@ -62,7 +58,7 @@ centerings = {
 slips = {
     "no slip": operations,
     "a mistyped line": operations[1:] + ["-y+1/3,x,z"],
-    "a missing matrix": [line for at, line in enumerate(operations) if at % 48 != 7],
+    "a missing matrix": [line for line in operations if not re.match("-x.*,-y.*,-z", line)],
 }
 shuffler = random.Random(1)
 for (centering, vectors), (slip, listed) in product(centerings.items(), slips.items()):
