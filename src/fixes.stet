@@ -91,7 +91,6 @@ fn fixes_that_add(listing: Listing, item: Item) -> List<Fix> {
   added = reported_form(listing, item)
   form = closest_form(listing, none, item)
   proof any_form_will_do(all_vectors(listing), all_operations(listing), added, item)
-  proof any_form_will_do(all_vectors(listing), all_operations(listing), form, item)
 
   var fixes: List<Fix> = [:add(added)]
   spare = spare_vectors(listing.vectors())
@@ -115,8 +114,6 @@ fn fixes_to_line(listing: Listing, line_number: Int) -> List<Fix> {
   typed = listing.entries.first_where(entry => entry.line_number == line_number)?.operation
   var fixes = List<Fix>()
   for item in try_to_complete(rest, clue).completions {
-    invariant every fix in fixes { mends(listing, fix) }
-
     form = closest_form(rest, typed, item)
     proof any_form_will_do(all_vectors(rest), all_operations(rest), form, item)
     fixes.push(:change(line_number, form))

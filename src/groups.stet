@@ -195,8 +195,12 @@ pub proof fn problems_match_verdict(centering: Centering, listed: [Symmetry]) {
       j < i and group.has(i) and group.has(j) and are_alike(centering, listed[i], listed[j])
     }
 
-    prove duplicates.is_empty() == has_no_duplicates(centering, listed)
     prove if missing.first() is some(product) { is_lacked(centering, listed, product) }
+
+    // Each search finds nothing exactly when its own part of being a group holds.
+    prove duplicates.is_empty() == has_no_duplicates(centering, listed)
+
+    // With every product, and no misfit, the list is closed.
     prove missing.is_empty() == has_products(centering, listed)
     if duplicates.is_empty() and missing.is_empty() { has_identity(centering, listed) }
     if missing.is_empty() and misfits.is_empty() { closed_with_centering(centering, listed) }
